@@ -1,0 +1,38 @@
+// Paths below a game's or a mod's folder, such as "Data/sky.dds". The folder itself is "".
+import unicode
+
+// The folder, at the top of a game, in which modlayer keeps its own files.
+pub const store = ".modlayer"
+
+// Paths that differ only in case have the same key. As on Windows, one character only ever matches
+// one other, so "ß" isn't "ss".
+pub fn key_of(path: Str) -> Text { unicode.fold_simple(path) }
+
+pub fn parent_of(path: Str) -> Str { path[..path.find_last('/') else return ""] }
+
+pub fn last_name_of(path: Str) -> Str {
+  slash = path.find_last('/') else return path
+  path[slash + 1..]
+}
+
+pub fn join(folder: Str, name: Str) -> Text {
+  if folder.is_empty() { "{name}" } else { "{folder}/{name}" }
+}
+
+// Returns the folders that lead to a path, nearest first, without the top.
+pub fn folders_above(path: Str) -> List<Text> {
+  var folders = List<Text>(), folder = parent_of(path)
+  while not folder.is_empty() {
+    folders.push(folder)
+    folder = parent_of(folder)
+  }
+
+  folders
+}
+
+expect key_of("Data/ÉPÉE.dds") == key_of("data/épée.DDS")
+expect key_of("straße") != key_of("strasse")
+expect parent_of("a/b/c") == "a/b" and parent_of("a") == ""
+expect last_name_of("a/b/c") == "c" and last_name_of("a") == "a"
+expect join("", "a") == "a" and join("a", "b") == "a/b"
+expect folders_above("a/b/c") == ["a/b", "a"] and folders_above("a").is_empty()
