@@ -1,0 +1,63 @@
+// Decides which mod wins each path.
+import ./names { key_of }
+
+// `files` has each path as the mod spells it, by its key.
+pub type Mod { pub readonly name: Text, pub readonly files: Map<Text, Text> }
+  claim every key, path in @files { key == key_of(path) }
+
+// A file of a mod. `path` is below the mod's own folder.
+pub data Source { mod: Text, path: Text }
+
+pub data SuppliedTwice { mod: Text, first: Text, second: Text }
+
+pub SuppliedTwice is Shown {
+  fn text(self) -> LogLine {
+    "the mod {@mod} has both {@first} and {@second}, which differ only in case"
+  }
+}
+
+pub fn Mod.new(name: Str, paths: [Text]) -> Mod {
+  claim if succeeds { result.name == name }
+  claim if succeeds {
+    every path in paths { result.files.get(key_of(path)) == path }
+  }
+
+  claim if succeeds {
+    every _, path in result.files { paths.has(path) }
+  }
+
+  var files = Map<Text, Text>()
+  for path in paths {
+    key = key_of(path)
+    if files.get(key) is some(first) { fail SuppliedTwice { mod: name, first, second: path } }
+    files[key] = path
+  }
+
+  Mod { name, files }
+}
+
+// Returns the winning file for each key. `mods` are the enabled ones, highest rank first.
+pub fn winners(mods: [Mod]) -> Map<Text, Source> {
+  // A winner is the file of a mod that supplies the path, and no higher mod supplies it.
+  claim every key, winner in result {
+    any rank in 0..mods.size {
+      winner.mod == mods[rank].name
+        and mods[rank].files.get(key) == winner.path
+        and every higher in 0..rank { not mods[higher].files.has(key) }
+    }
+  }
+
+  // No path that a mod supplies is left out.
+  claim every mod in mods {
+    every key, _ in mod.files { result.has(key) }
+  }
+
+  var won = Map<Text, Source>()
+  for mod in mods {
+    for key, path in mod.files {
+      if not won.has(key) { won[key] = Source { mod: mod.name, path } }
+    }
+  }
+
+  won
+}
