@@ -2,8 +2,10 @@ import cli
 import io
 import ./library
 import ./mod_list
+import ./originals { Originals }
 import ./ranking { Mod }
 import ./report
+import ./survey { Survey }
 
 // Links mods into a game's folder, and puts the original game back.
 type Command =
@@ -26,7 +28,10 @@ fn Selection.read_mods(self) -> List<Mod> {
 // Returns what to print.
 fn run(command: Command) -> Text {
   match command {
-    :report(selection) => report.overrides(selection.read_mods(), Set())
+    :report(selection) => {
+      survey = Survey.of(io.Folder.open_to_read(selection.game.path()))
+      report.overrides(selection.read_mods(), Originals.of(survey, Set()))
+    }
   }
 }
 

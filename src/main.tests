@@ -41,9 +41,12 @@ const report_of_both = """
 
   Winner  Overrides  Files
   Sharp   Retro          1
+  Sharp   (game)         1
+  Retro   (game)         1
 
   Path          Winner > overridden
-  data/sky.DDS  Sharp > Retro
+  DATA/SEA.DDS  Retro > (game)
+  data/sky.DDS  Sharp > Retro > (game)
 
   """
 

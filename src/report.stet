@@ -1,5 +1,6 @@
 // The report of who overrides whom.
 import unicode
+import ./originals { Originals }
 import ./ranking { Mod, winners }
 
 const the_game = "(game)"
@@ -7,8 +8,7 @@ const the_game = "(game)"
 // A path, and all who supply it, with the winner first.
 data Contest { path: Text, suppliers: List<Text> }
 
-// `originals` has the keys of the game's own files.
-pub fn overrides(mods: [Mod], originals: Set<Text>) -> Text {
+pub fn overrides(mods: [Mod], originals: Originals) -> Text {
   if mods.is_empty() { return "No mods are enabled.\n" }
 
   contests = contests_of(mods, originals)
@@ -19,7 +19,7 @@ pub fn overrides(mods: [Mod], originals: Set<Text>) -> Text {
   "{ranks}\n{pair_table(mods, contested)}\n{path_table(contested)}"
 }
 
-fn contests_of(mods: [Mod], originals: Set<Text>) -> List<Contest> {
+fn contests_of(mods: [Mod], originals: Originals) -> List<Contest> {
   var contests = Map<Text, Contest>()
   for key, winner in winners(mods) {
     contests[key] = Contest { path: winner.path, suppliers: [winner.mod] }
@@ -32,7 +32,7 @@ fn contests_of(mods: [Mod], originals: Set<Text>) -> List<Contest> {
     }
   }
 
-  for key in originals {
+  for key, _ in originals.files {
     if edit contests.get(key) is some(contest) { contest.suppliers.push(the_game) }
   }
 

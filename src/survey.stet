@@ -1,0 +1,72 @@
+// Looks at what's in a game's folder now. Every command starts from this and not from what an
+// earlier run meant to do, since that run may have been killed, or the game updated.
+import file_details
+import io
+import system
+import ./names { last_name_of, store }
+
+// Each displaced original is here, under the path that it had in the game.
+pub const originals_folder = ".modlayer/originals"
+
+// Every link of ours has this before its absolute target. It doesn't change where the link leads,
+// but tells it from the game's own links, and from one that the player made to the same file.
+pub const link_mark = "/././."
+
+// Every path is spelled as it is on the disk, and a folder comes before those in it.
+pub data Survey {
+  links: Map<Text, Text> = Map(),  // our links, each with the absolute path of a mod's file
+  files: List<Text> = [],          // all else that isn't a folder, even a link of the game's
+  folders: Set<Text> = Set(),
+  stored: List<Text> = [],  // the displaced originals
+}
+
+// Two deployments that overlapped would each take the other's links for their own.
+pub type Overlap = inner_store(Text) | link_without_store(Text)
+
+pub Overlap is Shown {
+  fn text(self) -> LogLine {
+    match self {
+      :inner_store(path) =>
+        "{path} belongs to another deployment inside the game; restore that one first"
+      :link_without_store(path) =>
+        "{path} is a mod's link, but there's no .modlayer here; is the game a folder above this?"
+    }
+  }
+}
+
+pub fn Survey.of(game: io.Folder) -> Survey {
+  var survey = Survey { stored: files_below(game, originals_folder) }
+  has_store = game.exists(store)
+  for entry in game.walk("", folder => folder != store) {
+    path = entry.name
+    if path == store { continue }
+    if last_name_of(path) == store { fail Overlap.inner_store(path) }
+
+    if entry.stat.kind is :folder {
+      survey.folders.add(path)
+    } else if entry.stat.kind is :link and marked_target(game, path) is some(target) {
+      if not has_store { fail Overlap.link_without_store(path) }
+      survey.links[path] = target
+    } else {
+      survey.files.push(path)
+    }
+  }
+
+  survey
+}
+
+// Returns where a link leads, or none if it isn't one of ours.
+fn marked_target(game: io.Folder, link: Str) -> Text? {
+  written = system.decode_file_name(file_details.link_target_in(game, link))
+  target = try written.strip_prefix(link_mark)
+  if target.starts_with("/") { target } else { none }
+}
+
+// Lists all but the folders in a tree, which may not have been made yet.
+pub fn files_below(game: io.Folder, folder: Str) -> List<Text> {
+  if not game.exists(folder) { return [] }
+  game
+    .walk(folder, _ => true)
+    .filter(entry => entry.stat.kind is not :folder)
+    .map(entry => entry.name)
+}
