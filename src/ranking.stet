@@ -8,6 +8,8 @@ pub type Mod { pub readonly name: Text, pub readonly files: Map<Text, Text> }
 // A file of a mod. `path` is below the mod's own folder.
 pub data Source { mod: Text, path: Text }
 
+pub fn Source.in_library(self) -> Text { "{@mod}/{@path}" }
+
 pub data SuppliedTwice { mod: Text, first: Text, second: Text }
 
 pub SuppliedTwice is Shown {
