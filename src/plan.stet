@@ -1,0 +1,57 @@
+// The steps that turn the game's folder from what it is into what it should be.
+import ./layout { Layout }
+import ./survey { Survey }
+
+// The fields are in the order that their steps are taken.
+pub data Plan {
+  retire: List<Text> = [],  // stored originals that an update has superseded
+  unlink: List<Text> = [],
+  remove_folders: List<Text> = [],  // deepest first
+  make_folders: List<Text> = [],    // deepest last
+  store: List<Text> = [],
+  put_back: Map<Text, Text> = Map(),  // each stored original, with its place in the game
+  link: Map<Text, Text> = Map(),      // each new link, with its target
+}
+
+pub fn Plan.between(now: Survey, wanted: Layout) -> Plan {
+  // Only our own links are removed, and never one that's already right.
+  claim every path in result.unlink {
+    now.links.has(path) and now.links.get(path) != wanted.links.get(path)
+  }
+
+  // No link that's already there is made again.
+  claim every path, _ in result.link { now.links.get(path) != wanted.links.get(path) }
+
+  // The game ends up with exactly the links that are wanted.
+  claim every path: Text { link_after(now, result, path) == wanted.links.get(path) }
+
+  // A game's file is stored if a link is to take its place, and is otherwise left alone.
+  claim every path in now.files { result.store.has(path) == wanted.links.has(path) }
+
+  // A stored original is retired only if it has no place. It goes back unless a link covers it.
+  claim every path in now.stored { result.retire.has(path) != wanted.homes.has(path) }
+  claim every path, home in wanted.homes {
+    wanted.links.has(home) or result.put_back.get(path) == home
+  }
+
+  var put_back = wanted.homes, link = wanted.links
+  put_back.retain((_, home) => not wanted.links.has(home))
+  link.retain((path, target) => now.links.get(path) != target)
+
+  Plan {
+    retire: now.stored.filter(path => not wanted.homes.has(path)),
+    unlink: now.links.keys().filter(path => now.links.get(path) != wanted.links.get(path)),
+    remove_folders: now.folders.difference(wanted.folders).keys().sorted().reversed(),
+    make_folders: wanted.folders.difference(now.folders).keys().sorted(),
+    store: now.files.filter(path => wanted.links.has(path)),
+    put_back,
+    link,
+  }
+}
+
+spec fn link_after(now: Survey, plan: Plan, path: Text) -> Text? {
+  if plan.link.has(path) { return plan.link.get(path) }
+  if plan.unlink.has(path) { none } else { now.links.get(path) }
+}
+
+pub fn Plan.is_empty(self) -> Bool { self == Plan {} }
