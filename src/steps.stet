@@ -1,0 +1,104 @@
+// Takes a plan's steps on the disk. A game's file is only ever renamed, and never over another, so
+// it keeps its contents, mode, owner and times. Each kind of step is durable before the next
+// begins.
+import io
+import system
+import unix { FileControl }
+import ./names { folders_above, parent_of }
+import ./plan { Plan }
+import ./survey { link_mark, originals_folder }
+
+// Superseded files are kept here for good, in a numbered folder for each switch that found some.
+pub const superseded_folder = ".modlayer/superseded"
+
+// A file that a newer one replaced at `path`.
+pub data Retired { path: Text, kept_at: Text }
+
+data Move { from: Text, to: Text }
+
+pub fn apply(game: io.Folder, plan: Plan) -> List<Retired> {
+  retired = retire(game, originals_folder, plan.retire)
+  prune(game, originals_folder)  // An empty folder could be in the way of a file to be stored.
+
+  unlink(game, plan.unlink)
+  for folder in plan.remove_folders { _ = game.remove_folder_if_empty(folder, durable: false) }
+  game.sync_all(parents_of(plan.remove_folders))
+
+  make_folders(game, plan.make_folders)
+  move_all(game, plan.store.map(path => Move { from: path, to: "{originals_folder}/{path}" }))
+  move_all(game, plan.put_back.map((path, home) => Move {
+    from: "{originals_folder}/{path}",
+    to: home,
+  }))
+
+  prune(game, originals_folder)
+
+  for path, target in plan.link { make_link(game, path, target) }
+  game.sync_all(parents_of(plan.link.keys()))
+
+  retired
+}
+
+// Moves these paths out of one of the store's folders, to be kept with the superseded files.
+fn retire(game: io.Folder, folder: Str, paths: [Text]) -> List<Retired> {
+  var number = 1
+  while game.exists("{superseded_folder}/{number}") { number += 1 }
+
+  retired = paths.map(path => Retired { path, kept_at: "{superseded_folder}/{number}/{path}" })
+  move_all(game, retired.map(file => Move { from: "{folder}/{file.path}", to: file.kept_at }))
+  retired
+}
+
+fn unlink(game: io.Folder, links: [Text]) {
+  for path in links { game.remove(path, durable: false) }
+  game.sync_all(parents_of(links))
+}
+
+// An ordinary link could only lead to a place that this program may edit, and it may not edit mods.
+fn make_link(game: io.Folder, path: Str, target: Str) {
+  marked = system.raw_name_bytes("{link_mark}{target}")
+  game.with_parent(path, (parent, name) => {
+    outcome = FileControl.any_link_in(marked, parent.handle, system.raw_name_bytes(name))
+    if outcome is :failed(reason) { fail reason }
+  })
+}
+
+fn move_all(game: io.Folder, moves: [Move]) {
+  destinations = parents_of(moves.map(move => move.to))
+  make_folders(game, destinations)
+  for move in moves { game.rename_new(move.from, move.to, durable: false) }
+
+  // The new names are synced first, so that a power cut can't leave a file with neither name.
+  game.sync_all(destinations)
+  game.sync_all(parents_of(moves.map(move => move.from)))
+}
+
+fn make_folders(game: io.Folder, folders: [Text]) {
+  var changed = Set<Text>()
+  for folder in folders {
+    if game.stat(folder)?.kind == :folder { continue }
+    game.make_folders(folder, durable: false)
+    changed.extend(folders_above(folder) + [""])
+  }
+
+  game.sync_all(changed.keys())
+}
+
+// Removes the folders of a tree that have no file below them, including its top.
+fn prune(game: io.Folder, top: Str) {
+  if not game.exists(top) { return }
+
+  for entry in reverse game.walk(top, _ => true) {
+    if entry.stat.kind is :folder {
+      _ = game.remove_folder_if_empty("{top}/{entry.name}", durable: false)
+    }
+  }
+
+  _ = game.remove_folder_if_empty(top, durable: false)
+}
+
+fn parents_of(paths: [Text]) -> List<Text> {
+  var parents = Set<Text>()
+  for path in paths { parents.add(parent_of(path)) }
+  parents.keys()
+}
