@@ -1,15 +1,25 @@
 import cli
+import error
 import io
 import ./library
+import ./messages
 import ./mod_list
 import ./originals { Originals }
 import ./ranking { Mod }
+import ./record { Goal, Record }
 import ./report
 import ./survey { Survey }
+import ./switch { switch_to }
 
 // Links mods into a game's folder, and puts the original game back.
 type Command =
+  | deploy(Selection)  // switch to the list's enabled mods
+  | restore(Game)      // remove every mod
   | report(Selection)  // show who overrides whom
+
+data Game {
+  game: cli.File,  // the game's folder
+}
 
 data Selection {
   game: cli.File,  // the game's folder
@@ -18,20 +28,46 @@ data Selection {
 }
 
 Command is cli.Cli
+Game is cli.Cli { game as "GAME" }
 Selection is cli.Cli { game as "GAME", mods as "MODS", list as "LIST" }
 
 fn Selection.read_mods(self) -> List<Mod> {
+  // Otherwise a mod's own files could be displaced as originals.
+  if io.is_within(@mods.path(), @game.path()) or io.is_within(@game.path(), @mods.path()) {
+    fail error.other("neither the game's folder nor the mods folder may be inside the other")
+  }
+
   enabled = mod_list.enabled_mods(io.read_text(@list.path()))
   library.read_mods(io.Folder.open_to_read(@mods.path()), enabled)
+}
+
+fn Selection.goal(self) -> Goal {
+  mods = @read_mods()
+  Goal {
+    library: io.real_path(@mods.path()),
+    mods: mods.map(mod => mod.name),
+    winners: ranking.winners(mods),
+  }
+}
+
+fn run_switch(folder: Path, goal: Goal) -> Text {
+  game = io.Folder.open_to_edit(folder)
+  _lock = game.lock()
+  messages.outcome_text(switch_to(game, goal))
+}
+
+fn run_report(folder: Path, mods: [Mod]) -> Text {
+  game = io.Folder.open_to_read(folder)
+  _lock = game.lock(shared: true)
+  report.overrides(mods, Originals.of(Survey.of(game), Record.load(game).made_folders))
 }
 
 // Returns what to print.
 fn run(command: Command) -> Text {
   match command {
-    :report(selection) => {
-      survey = Survey.of(io.Folder.open_to_read(selection.game.path()))
-      report.overrides(selection.read_mods(), Originals.of(survey, Set()))
-    }
+    :deploy(selection) => run_switch(selection.game.path(), selection.goal())
+    :restore(options) => run_switch(options.game.path(), Goal {})
+    :report(selection) => run_report(selection.game.path(), selection.read_mods())
   }
 }
 

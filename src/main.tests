@@ -1,6 +1,9 @@
 // These tests run the real main on a simulated machine.
 import file_details
-import server/scenarios { CommandResult, main_host, run_command, write_file }
+import server/scenarios {
+  CommandResult, check_concurrent, main_host, remove_file, run_command, write_file,
+}
+import ./machine { output_of, tree, visible_game }
 
 fn with_game(scene: fn()) {
   scenarios.run(
@@ -21,13 +24,6 @@ fn with_game(scene: fn()) {
     ],
     scene,
   )
-}
-
-// Runs a command that has to succeed.
-fn output_of(arguments: Str) -> Text {
-  outcome = run_command(arguments)
-  expect (outcome.exit_code, outcome.stderr) == (0, "")
-  outcome.stdout
 }
 
 fn refusal(message: Str) -> CommandResult {
@@ -87,5 +83,90 @@ test "a missing or unsafe mod is refused" with scenarios {
 test "a wrong command line exits with 2" with scenarios {
   with_game(() => {
     expect run_command(each("", "report game", "dance")).exit_code == 2
+  })
+}
+
+const with_both: List<Text> = [
+  "Data/",
+  "Data/Sea.dds -> retro sea",
+  "Data/Sky.dds -> sharp sky",
+  "Data/Trees/",
+  "Data/Trees/oak.nif -> sharp oak",
+  "game.exe = game",
+]
+
+test "mods are deployed, switched and removed without a trace" with scenarios {
+  with_game(() => {
+    (original, mods) = (tree("game"), tree("mods"))
+    expect output_of("deploy game mods retro")
+      == "Links: 2 made, 0 removed. Originals: 2 stored, 0 put back.\nDeployed: Retro\n"
+    expect output_of("deploy game mods both")
+      == "Links: 2 made, 1 removed. Originals: 0 stored, 0 put back.\nDeployed: Sharp > Retro\n"
+    expect visible_game() == with_both
+    expect output_of("report game mods both") == report_of_both
+
+    expect output_of(each("restore game", "deploy game mods none"))
+      == "Links: 0 made, 3 removed. Originals: 0 stored, 2 put back.\nNo mods are deployed.\n"
+    expect tree("game") == original and tree("mods") == mods
+  })
+}
+
+test "a refused switch changes nothing" with scenarios {
+  with_game(() => {
+    _ = output_of("deploy game mods retro")
+    before = tree("game")
+    write_file("mods/Sharp/Game.exe/x", "")
+    expect run_command("deploy game mods both")
+      == refusal(`"game.exe" is a file, but Sharp/Game.exe/x needs a folder there`)
+    expect run_command(each("deploy game game/Data none", "deploy mods/Retro mods retro"))
+      == refusal("neither the game's folder nor the mods folder may be inside the other")
+    expect tree("game") == before
+  })
+}
+
+// Replaces whatever is at a path with a real file, as a game's updater does.
+fn update(path: Str, contents: Str) {
+  main_host().run_function(() => {
+    game = io.Folder.open_to_edit("game")
+    game.remove(path)
+    game.save(path, contents)
+  })
+}
+
+test "an update's file is the new original, and the older one is kept" with scenarios {
+  with_game(() => {
+    _ = output_of("deploy game mods both")
+    update("Data/Sky.dds", "new sky")
+    update("Data/Trees/oak.nif", "new oak")
+    if each(false, true) {
+      expect output_of("deploy game mods both").lines()[0]
+        == "Data/Sky.dds was updated. The older file is in .modlayer/superseded/1/Data/Sky.dds"
+      expect visible_game() == with_both
+    }
+
+    _ = output_of("restore game")
+    expect tree("game").filter(line => not line.ends_with("/")) == [
+      ".modlayer/superseded/1/Data/Sky.dds = game sky",
+      "Data/Sea.dds = game sea",
+      "Data/Sky.dds = new sky",
+      "Data/Trees/oak.nif = new oak",
+      "game.exe = game",
+    ]
+  })
+}
+
+table Concurrent | arguments: Str {
+  deploy         | "deploy game mods sharp"
+  restore        | "restore game"
+  report         | "report game mods both"
+}
+
+test "two commands at once act as if one ran after the other" (
+  first: Concurrent,
+  second: Concurrent,
+) with scenarios {
+  with_game(() => {
+    _ = output_of("deploy game mods retro")
+    check_concurrent(first.arguments, second.arguments)
   })
 }

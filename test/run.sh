@@ -9,3 +9,7 @@ echo 'retro sky' > mods/Retro/DATA/SKY.DDS
 printf 'Sharp\nRetro\n' > both
 
 "$PROGRAM" report game mods both | grep -F 'Sharp > Retro'
+"$PROGRAM" deploy game mods both
+test "$(cat game/Data/Sky.dds)" = 'sharp sky'
+"$PROGRAM" restore game
+test "$(cat game/Data/Sky.dds)" = 'game sky'

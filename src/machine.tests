@@ -1,0 +1,29 @@
+// Helpers for tests that run the real main on a simulated machine.
+import file_details
+import io
+import system
+import server/scenarios { main_host, run_command }
+
+// Runs a command that has to succeed.
+pub fn output_of(arguments: Str) -> Text {
+  outcome = run_command(arguments)
+  expect (outcome.exit_code, outcome.stderr) == (0, "")
+  outcome.stdout
+}
+
+// Describes all that's below a folder, with the contents that a game would read at each path.
+pub fn tree(folder: Path) -> List<Text> {
+  main_host().run_function(() => io.walk(folder, _ => true).map(entry => match entry.stat.kind {
+    :folder => "{entry.name}/"
+    :link => {
+      target = system.decode_file_name(file_details.link_target(entry.path))
+      "{entry.name} -> {io.read_text(system.any_path(target))}"
+    }
+    else => "{entry.name} = {io.read_text(entry.path)}"
+  }))
+}
+
+// The game's folder, without the store.
+pub fn visible_game() -> List<Text> {
+  tree("game").filter(line => not line.starts_with(".modlayer"))
+}

@@ -1,0 +1,52 @@
+// The little that can't be read off the game's folder, which is saved in its store.
+import file_trees
+import io
+import json { Json }
+import ./names { store }
+import ./ranking { Source }
+
+const record_file = ".modlayer/record.json"
+
+// What the player asked for. With no mods, it's the original game.
+pub data Goal {
+  library: Text = "",     // the absolute path of the mods folder
+  mods: List<Text> = [],  // highest rank first
+  winners: Map<Text, Source> = Map(),
+}
+
+pub data Record {
+  goal: Goal = Goal {},
+  made_folders: Set<Text> = Set(),  // their keys
+}
+
+pub Record is Json { is_saved = true }
+
+pub data Damaged { cause: json.Error }
+
+pub Damaged is Shown {
+  fn text(self) -> LogLine {
+    "can't read .modlayer/record.json ({@cause}); delete that one file, and then restore"
+  }
+}
+
+pub fn Record.load(game: io.Folder) -> Record {
+  saved = game.read(record_file) catch io.Error { reason: :missing, .. } { return Record {} }
+  json.decode_saved<Record>(saved) catch cause { fail Damaged { cause } }
+}
+
+pub fn Record.save(self, game: io.Folder) {
+  game.make_folders(store)
+  game.save(record_file, json.encode(self))
+}
+
+// Removes the record, and the store too unless it has superseded files.
+pub fn forget(game: io.Folder) {
+  if not game.exists(store) { return }
+
+  for name in game.list_names(store) {
+    if file_trees.is_unfinished(name) { game.remove("{store}/{name}") }
+  }
+
+  game.remove(record_file)
+  _ = game.remove_folder_if_empty(store)
+}
