@@ -27,3 +27,12 @@ pub fn tree(folder: Path) -> List<Text> {
 pub fn visible_game() -> List<Text> {
   tree("game").filter(line => not line.starts_with(".modlayer"))
 }
+
+// Replaces whatever is at a path with a real file, as a game's updater does.
+pub fn update(path: Str, contents: Str) {
+  main_host().run_function(() => {
+    game = io.Folder.open_to_edit("game")
+    game.remove(path)
+    game.save(path, contents)
+  })
+}

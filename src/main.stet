@@ -15,6 +15,7 @@ import ./switch { switch_to }
 type Command =
   | deploy(Selection)  // switch to the list's enabled mods
   | restore(Game)      // remove every mod
+  | recover(Game)      // finish a switch that was interrupted
   | report(Selection)  // show who overrides whom
 
 data Game {
@@ -56,6 +57,12 @@ fn run_switch(folder: Path, goal: Goal) -> Text {
   messages.outcome_text(switch_to(game, goal))
 }
 
+fn run_recover(folder: Path) -> Text {
+  game = io.Folder.open_to_edit(folder)
+  _lock = game.lock()
+  messages.outcome_text(switch.recover(game) else return "There's no switch to finish.\n")
+}
+
 fn run_report(folder: Path, mods: [Mod]) -> Text {
   game = io.Folder.open_to_read(folder)
   _lock = game.lock(shared: true)
@@ -67,6 +74,7 @@ fn run(command: Command) -> Text {
   match command {
     :deploy(selection) => run_switch(selection.game.path(), selection.goal())
     :restore(options) => run_switch(options.game.path(), Goal {})
+    :recover(options) => run_recover(options.game.path())
     :report(selection) => run_report(selection.game.path(), selection.read_mods())
   }
 }

@@ -1,9 +1,11 @@
 // These tests run the real main on a simulated machine.
 import file_details
+import sim
 import server/scenarios {
-  CommandResult, check_concurrent, main_host, remove_file, run_command, write_file,
+  CommandResult, check_concurrent, kill, main_host, power_loss, remove_file, run_command,
+  write_file,
 }
-import ./machine { output_of, tree, visible_game }
+import ./machine { output_of, tree, update, visible_game }
 
 fn with_game(scene: fn()) {
   scenarios.run(
@@ -124,15 +126,6 @@ test "a refused switch changes nothing" with scenarios {
   })
 }
 
-// Replaces whatever is at a path with a real file, as a game's updater does.
-fn update(path: Str, contents: Str) {
-  main_host().run_function(() => {
-    game = io.Folder.open_to_edit("game")
-    game.remove(path)
-    game.save(path, contents)
-  })
-}
-
 test "an update's file is the new original, and the older one is kept" with scenarios {
   with_game(() => {
     _ = output_of("deploy game mods both")
@@ -158,6 +151,7 @@ test "an update's file is the new original, and the older one is kept" with scen
 table Concurrent | arguments: Str {
   deploy         | "deploy game mods sharp"
   restore        | "restore game"
+  recover        | "recover game"
   report         | "report game mods both"
 }
 
@@ -168,5 +162,127 @@ test "two commands at once act as if one ran after the other" (
   with_game(() => {
     _ = output_of("deploy game mods retro")
     check_concurrent(first.arguments, second.arguments)
+  })
+}
+
+// Leaves the game so that a switch to "sharp" takes every kind of step.
+fn prepare_busy_switch() {
+  write_file("mods/Retro/Music/theme.ogg", "retro theme")
+  write_file("mods/Sharp/GAME.EXE", "sharp game")
+  _ = output_of("deploy game mods retro")
+  update("Data/Sky.dds", "new sky")
+}
+
+const with_sharp: List<Text> = [
+  "Data/",
+  "Data/Sea.dds = game sea",
+  "Data/Sky.dds -> sharp sky",
+  "Data/Trees/",
+  "Data/Trees/oak.nif -> sharp oak",
+  "game.exe -> sharp game",
+]
+
+const updated_game: List<Text> = [
+  "Data/",
+  "Data/Sea.dds = game sea",
+  "Data/Sky.dds = new sky",
+  "game.exe = game",
+]
+
+fn expect_updated_game_restores() {
+  _ = output_of("restore game")
+  power_loss()
+  expect visible_game() == updated_game
+  expect tree("game/.modlayer/superseded").any(line => line.ends_with("Sky.dds = game sky"))
+}
+
+// `simulate` tries a kill, a power cut, a full disk and a failing disk at each file operation.
+test "whatever interrupts a switch, recovery leaves the old mods or the new" with scenarios {
+  with_game(() => {
+    prepare_busy_switch()
+    before = visible_game()
+    (command, after) = each(("deploy game mods sharp", with_sharp), ("restore game", updated_game))
+    exit_code = simulate(() => run_command(command).exit_code)
+    if exit_code == 0 { power_loss() } else { _ = output_of("recover game") }
+
+    expect visible_game() == after or (exit_code != 0 and visible_game() == before)
+    expect_updated_game_restores()
+  })
+}
+
+test "an interrupted switch can be abandoned for a restore" with scenarios {
+  with_game(() => {
+    prepare_busy_switch()
+    _ = simulate(() => run_command("deploy game mods sharp"))
+    expect_updated_game_restores()
+  })
+}
+
+test "an interrupted first deploy or last restore leaves no trace" with scenarios {
+  with_game(() => {
+    original = tree("game")
+    simulate(() => {
+      _ = run_command("deploy game mods both")
+      _ = run_command("restore game")
+    })
+
+    _ = output_of("restore game")
+    expect tree("game") == original
+  })
+}
+
+// Runs a command, and calls `meanwhile` just before its nth file operation. Returns false if it
+// had fewer.
+fn interrupt(arguments: Str, operation: Int, meanwhile: concurrent fn()) -> Bool {
+  (_, interruption) =
+    sim.pause_at_file_operation(operation, 1m, () => run_command(arguments), _ => meanwhile())
+  interruption is not none
+}
+
+// More file operations than any of these switches has.
+const max_operations = 500
+
+test "an update that comes between a kill and the recovery is kept" with scenarios {
+  with_game(() => {
+    prepare_busy_switch()
+    operation = each(1..=max_operations)
+    was_killed = interrupt("deploy game mods sharp", operation, kill)
+    if operation == max_operations { expect not was_killed }
+
+    update("game.exe", "new game")
+    update("Data/Sea.dds", "new sea")
+    _ = output_of("recover game")
+    _ = output_of("restore game")
+    expect visible_game()
+      == ["Data/", "Data/Sea.dds = new sea", "Data/Sky.dds = new sky", "game.exe = new game"]
+  })
+}
+
+test "recovery can itself be interrupted, and needs no list" with scenarios {
+  with_game(() => {
+    prepare_busy_switch()
+    main_host().run_function(() => file_details.chmod("game/Music", 0o555))
+    expect run_command("deploy game mods sharp").exit_code == 1
+    main_host().run_function(() => file_details.chmod("game/Music", 0o755))
+    remove_file("sharp")
+
+    _ = simulate(() => run_command("recover game"))
+    _ = output_of("recover game")
+    expect visible_game() == with_sharp
+    expect output_of("recover game") == "There's no switch to finish.\n"
+    expect_updated_game_restores()
+  })
+}
+
+test "the originals come back even if the record is lost" with scenarios {
+  with_game(() => {
+    original = tree("game")
+    _ = output_of("deploy game mods retro")
+    write_file("game/.modlayer/record.json", "damaged")
+    expect run_command("restore game").stderr.contains("delete that one file, and then restore")
+
+    remove_file("game/.modlayer/record.json")
+    _ = output_of(each("restore game", "recover game"))
+    expect tree("game") == original
   })
 }

@@ -4,6 +4,12 @@ import unicode
 // The folder, at the top of a game, in which modlayer keeps its own files.
 pub const store = ".modlayer"
 
+// Each displaced original is here, under the path that it had in the game.
+pub const originals_folder = ".modlayer/originals"
+
+// Superseded files are kept here for good, in a numbered folder for each switch that found some.
+pub const superseded_folder = ".modlayer/superseded"
+
 // Paths that differ only in case have the same key. As on Windows, one character only ever matches
 // one other, so "ß" isn't "ss".
 pub fn key_of(path: Str) -> Text { unicode.fold_simple(path) }

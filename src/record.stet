@@ -2,7 +2,7 @@
 import file_trees
 import io
 import json { Json }
-import ./names { store }
+import ./names { join, store, superseded_folder }
 import ./ranking { Source }
 
 const record_file = ".modlayer/record.json"
@@ -17,6 +17,7 @@ pub data Goal {
 pub data Record {
   goal: Goal = Goal {},
   made_folders: Set<Text> = Set(),  // their keys
+  is_finished: Bool = true,
 }
 
 pub Record is Json { is_saved = true }
@@ -30,8 +31,17 @@ pub Damaged is Shown {
 }
 
 pub fn Record.load(game: io.Folder) -> Record {
-  saved = game.read(record_file) catch io.Error { reason: :missing, .. } { return Record {} }
+  saved = game.read(record_file) catch io.Error { reason: :missing, .. } {
+    // A store has no record just before a first switch, at the very end of a restore, or because a
+    // damaged one was deleted. In each case, what's left to do is a restore.
+    return Record { is_finished: not game.exists(store) or has_only_superseded(game) }
+  }
+
   json.decode_saved<Record>(saved) catch cause { fail Damaged { cause } }
+}
+
+fn has_only_superseded(game: io.Folder) -> Bool {
+  game.list_names(store).map(name => join(store, name)) == [superseded_folder]
 }
 
 pub fn Record.save(self, game: io.Folder) {

@@ -4,12 +4,9 @@
 import io
 import system
 import unix { FileControl }
-import ./names { folders_above, parent_of }
+import ./names { folders_above, originals_folder, parent_of, superseded_folder }
 import ./plan { Plan }
-import ./survey { link_mark, originals_folder }
-
-// Superseded files are kept here for good, in a numbered folder for each switch that found some.
-pub const superseded_folder = ".modlayer/superseded"
+import ./survey { link_mark }
 
 // A file that a newer one replaced at `path`.
 pub data Retired { path: Text, kept_at: Text }
@@ -44,9 +41,27 @@ fn retire(game: io.Folder, folder: Str, paths: [Text]) -> List<Retired> {
   var number = 1
   while game.exists("{superseded_folder}/{number}") { number += 1 }
 
-  retired = paths.map(path => Retired { path, kept_at: "{superseded_folder}/{number}/{path}" })
+  var retired = List<Retired>(), spare_names = List<Text>()
+  for path in paths {
+    // A power cut during a move can leave one file with both names, which is no update.
+    held = "{folder}/{path}"
+    if is_same_file(game, held, path) {
+      game.remove(held, durable: false)
+      spare_names.push(held)
+    } else {
+      retired.push(Retired { path, kept_at: "{superseded_folder}/{number}/{path}" })
+    }
+  }
+
+  game.sync_all(parents_of(spare_names))
   move_all(game, retired.map(file => Move { from: "{folder}/{file.path}", to: file.kept_at }))
   retired
+}
+
+fn is_same_file(game: io.Folder, held: Str, path: Str) -> Bool {
+  // An update may have turned a folder above `path` into a link.
+  in_game = game.stat(path) catch io.Error { reason: :link, .. } { return false }
+  in_game is not none and in_game == game.stat(held)
 }
 
 fn unlink(game: io.Folder, links: [Text]) {

@@ -3,10 +3,7 @@
 import file_details
 import io
 import system
-import ./names { last_name_of, store }
-
-// Each displaced original is here, under the path that it had in the game.
-pub const originals_folder = ".modlayer/originals"
+import ./names { last_name_of, originals_folder, store }
 
 // Every link of ours has this before its absolute target. It doesn't change where the link leads,
 // but tells it from the game's own links, and from one that the player made to the same file.

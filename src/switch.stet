@@ -1,7 +1,7 @@
-// A switch takes a game from whatever state it's in to a goal.
+// A switch takes a game from whatever state it's in to a goal. Callers hold the game's lock.
 import io
 import ./layout { Layout }
-import ./names { key_of }
+import ./names { key_of, store }
 import ./originals { Originals }
 import ./plan { Plan }
 import ./record { Goal, Record }
@@ -10,16 +10,31 @@ import ./survey { Survey }
 
 pub data Outcome { mods: List<Text>, plan: Plan, retired: List<Retired> }
 
-// The caller holds the game's lock.
-pub fn switch_to(game: io.Folder, goal: Goal) -> Outcome {
+pub fn switch_to(game: io.Folder, goal: Goal) -> Outcome { run(game, resume(game), goal) }
+
+// Finishes a half-made switch, or returns none if there isn't one. The steps are planned afresh,
+// since the game may have been updated meanwhile.
+pub fn recover(game: io.Folder) -> Outcome? {
+  before = resume(game)
+  if before.is_finished { none } else { run(game, before, before.goal) }
+}
+
+// Loads the record, and syncs what the last run did, since this one will build on it. Even a run
+// that looks finished may have been killed just before its last sync.
+fn resume(game: io.Folder) -> Record {
   before = Record.load(game)
+  if before.is_finished { game.sync_all([store, ""]) } else { game.sync_tree() }
+  before
+}
+
+fn run(game: io.Folder, before: Record, goal: Goal) -> Outcome {
   survey = Survey.of(game)
   layout = Layout.of(survey, Originals.of(survey, before.made_folders), goal.library, goal.winners)
   plan = Plan.between(survey, layout)
 
   // A folder is recorded before it's made, or after a kill it would pass for one of the game's.
   made_folders = before.made_folders.union(Set.of(plan.make_folders.map(key_of)))
-  if not plan.is_empty() { Record { goal, made_folders }.save(game) }
+  if not plan.is_empty() { Record { goal, made_folders, is_finished: false }.save(game) }
 
   retired = steps.apply(game, plan)
   if goal.mods.is_empty() {
