@@ -32,6 +32,7 @@ pub fn visible_game() -> List<Text> {
 pub fn update(path: Str, contents: Str) {
   main_host().run_function(() => {
     game = io.Folder.open_to_edit("game")
+    if path.cut_last('/') is (folder, some(_)) { game.make_folders(folder) }
     game.remove(path)
     game.save(path, contents)
   })

@@ -286,3 +286,17 @@ test "the originals come back even if the record is lost" with scenarios {
     expect tree("game") == original
   })
 }
+
+test "an update that comes in the middle of a switch is kept" with scenarios {
+  with_game(() => {
+    prepare_busy_switch()
+    operation = each(1..=max_operations)
+    path = each("Data/Sea.dds", "Data/Sky.dds", "game.exe", "Music/theme.ogg")
+    was_updated = interrupt("deploy game mods sharp", operation, () => update(path, "newest"))
+    if operation == max_operations { expect not was_updated }
+    if not was_updated { update(path, "newest") }
+
+    _ = output_of("restore game")
+    expect visible_game().has("{path} = newest")
+  })
+}

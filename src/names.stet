@@ -10,6 +10,9 @@ pub const originals_folder = ".modlayer/originals"
 // Superseded files are kept here for good, in a numbered folder for each switch that found some.
 pub const superseded_folder = ".modlayer/superseded"
 
+// A link is moved here before it's deleted.
+pub const outgoing_folder = ".modlayer/outgoing"
+
 // Paths that differ only in case have the same key. As on Windows, one character only ever matches
 // one other, so "ß" isn't "ss".
 pub fn key_of(path: Str) -> Text { unicode.fold_simple(path) }

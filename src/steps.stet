@@ -4,9 +4,9 @@
 import io
 import system
 import unix { FileControl }
-import ./names { folders_above, originals_folder, parent_of, superseded_folder }
+import ./names { folders_above, originals_folder, outgoing_folder, parent_of, superseded_folder }
 import ./plan { Plan }
-import ./survey { link_mark }
+import ./survey { files_below, is_our_link, link_mark }
 
 // A file that a newer one replaced at `path`.
 pub data Retired { path: Text, kept_at: Text }
@@ -14,10 +14,10 @@ pub data Retired { path: Text, kept_at: Text }
 data Move { from: Text, to: Text }
 
 pub fn apply(game: io.Folder, plan: Plan) -> List<Retired> {
-  retired = retire(game, originals_folder, plan.retire)
+  var retired = retire(game, originals_folder, plan.retire)
   prune(game, originals_folder)  // An empty folder could be in the way of a file to be stored.
 
-  unlink(game, plan.unlink)
+  retired += unlink(game, plan.unlink)
   for folder in plan.remove_folders { _ = game.remove_folder_if_empty(folder, durable: false) }
   game.sync_all(parents_of(plan.remove_folders))
 
@@ -64,9 +64,43 @@ fn is_same_file(game: io.Folder, held: Str, path: Str) -> Bool {
   in_game is not none and in_game == game.stat(held)
 }
 
-fn unlink(game: io.Folder, links: [Text]) {
-  for path in links { game.remove(path, durable: false) }
-  game.sync_all(parents_of(links))
+// An updater may replace a link at any moment, and Linux can't delete a name only if it's a link.
+// So each is first moved out of the updater's reach, and then looked at again.
+fn unlink(game: io.Folder, links: [Text]) -> List<Retired> {
+  move_all(game, links.map(path => Move { from: path, to: "{outgoing_folder}/{path}" }))
+  clear_outgoing(game)
+}
+
+// Deletes the outgoing links, and gives anything else among them back to the game.
+pub fn clear_outgoing(game: io.Folder) -> List<Retired> {
+  var deleted = List<Text>(), returning = List<Move>(), replaced = List<Text>()
+  for path in files_below(game, outgoing_folder) {
+    held = "{outgoing_folder}/{path}"
+    if is_our_link(game, held) {
+      game.remove(held, durable: false)
+      deleted.push(held)
+    } else if is_free(game, path) {
+      returning.push(Move { from: held, to: path })
+    } else {
+      replaced.push(path)
+    }
+  }
+
+  game.sync_all(parents_of(deleted))
+  move_all(game, returning)
+  retired = retire(game, outgoing_folder, replaced)
+  prune(game, outgoing_folder)
+  retired
+}
+
+// Whether a file could go at `path`, once any missing folders are made.
+fn is_free(game: io.Folder, path: Str) -> Bool {
+  for folder in reverse folders_above(path) {
+    stat = game.stat(folder) else return true
+    if stat.kind is not :folder { return false }
+  }
+
+  not game.exists(path)
 }
 
 // An ordinary link could only lead to a place that this program may edit, and it may not edit mods.

@@ -41,3 +41,14 @@ test "even a wrong plan overwrites nothing" {
   expect apply(game, plan) fails io.Error { reason: :exists, .. }
   expect game.read_text("sky") == "new" and game.read_text(".modlayer/originals/sky") == "old"
 }
+
+test "a real file that has just replaced a link isn't deleted in its place" {
+  game = game_with([("Data/sky", "new")])
+  expect apply(game, Plan { unlink: ["Data/sky"], remove_folders: ["Data"] }).is_empty()
+  expect game.read_text("Data/sky") == "new"
+}
+
+test "an outgoing file whose place has been taken again is kept" {
+  game = game_with([(".modlayer/outgoing/Data/sky", "new"), (each("Data/sky", "Data"), "newer")])
+  expect clear_outgoing(game).map(file => game.read_text(file.kept_at)) == ["new"]
+}

@@ -52,6 +52,10 @@ pub fn Survey.of(game: io.Folder) -> Survey {
   survey
 }
 
+pub fn is_our_link(game: io.Folder, path: Str) -> Bool {
+  game.stat(path)?.kind == :link and marked_target(game, path) is not none
+}
+
 // Returns where a link leads, or none if it isn't one of ours.
 fn marked_target(game: io.Folder, link: Str) -> Text? {
   written = system.decode_file_name(file_details.link_target_in(game, link))

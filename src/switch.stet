@@ -28,6 +28,7 @@ fn resume(game: io.Folder) -> Record {
 }
 
 fn run(game: io.Folder, before: Record, goal: Goal) -> Outcome {
+  var retired = steps.clear_outgoing(game)  // A killed run may have left some.
   survey = Survey.of(game)
   layout = Layout.of(survey, Originals.of(survey, before.made_folders), goal.library, goal.winners)
   plan = Plan.between(survey, layout)
@@ -36,7 +37,7 @@ fn run(game: io.Folder, before: Record, goal: Goal) -> Outcome {
   made_folders = before.made_folders.union(Set.of(plan.make_folders.map(key_of)))
   if not plan.is_empty() { Record { goal, made_folders, is_finished: false }.save(game) }
 
-  retired = steps.apply(game, plan)
+  retired += steps.apply(game, plan)
   if goal.mods.is_empty() {
     record.forget(game)
   } else {
