@@ -13,10 +13,12 @@ import ./switch { switch_to }
 
 // Links mods into a game's folder, and puts the original game back.
 type Command =
-  | deploy(Selection)  // switch to the list's enabled mods
-  | restore(Game)      // remove every mod
-  | recover(Game)      // finish a switch that was interrupted
-  | report(Selection)  // show who overrides whom
+  | deploy(Selection)   // switch to the list's enabled mods
+  | restore(Game)       // remove every mod
+  | recover(Game)       // finish a switch that was interrupted
+  | status(Game)        // show what is deployed, and what has changed since
+  | preview(Selection)  // show what deploy would do
+  | report(Selection)   // show who overrides whom
 
 data Game {
   game: cli.File,  // the game's folder
@@ -63,10 +65,11 @@ fn run_recover(folder: Path) -> Text {
   messages.outcome_text(switch.recover(game) else return "There's no switch to finish.\n")
 }
 
-fn run_report(folder: Path, mods: [Mod]) -> Text {
+// Looks at a game between switches, through a handle that can't change it.
+fn inspect<E>(folder: Path, describe: fn(io.Folder, Record) -> Text fails E) -> Text {
   game = io.Folder.open_to_read(folder)
   _lock = game.lock(shared: true)
-  report.overrides(mods, Originals.of(Survey.of(game), Record.load(game).made_folders))
+  describe(game, Record.load(game))
 }
 
 // Returns what to print.
@@ -75,7 +78,15 @@ fn run(command: Command) -> Text {
     :deploy(selection) => run_switch(selection.game.path(), selection.goal())
     :restore(options) => run_switch(options.game.path(), Goal {})
     :recover(options) => run_recover(options.game.path())
-    :report(selection) => run_report(selection.game.path(), selection.read_mods())
+    :status(options) => inspect(options.game.path(), (game, saved) => {
+      messages.status_text(saved, switch.preview(game, saved, saved.goal))
+    })
+    :preview(selection) => inspect(selection.game.path(), (game, saved) => {
+      messages.plan_text(switch.preview(game, saved, selection.goal()))
+    })
+    :report(selection) => inspect(selection.game.path(), (game, saved) => {
+      report.overrides(selection.read_mods(), Originals.of(Survey.of(game), saved.made_folders))
+    })
   }
 }
 

@@ -262,7 +262,10 @@ test "recovery can itself be interrupted, and needs no list" with scenarios {
   with_game(() => {
     prepare_busy_switch()
     main_host().run_function(() => file_details.chmod("game/Music", 0o555))
-    expect run_command("deploy game mods sharp").exit_code == 1
+    expect run_command("deploy game mods sharp") == refusal(
+      `"game/Music/theme.ogg": access is denied; the switch is half made, so run recover or restore`
+    )
+    expect output_of("status game").starts_with("A switch to Sharp is half made.")
     main_host().run_function(() => file_details.chmod("game/Music", 0o755))
     remove_file("sharp")
 
@@ -298,5 +301,49 @@ test "an update that comes in the middle of a switch is kept" with scenarios {
 
     _ = output_of("restore game")
     expect visible_game().has("{path} = newest")
+  })
+}
+
+test "a preview lists the steps, and takes none" with scenarios {
+  with_game(() => {
+    expect output_of("preview game mods none") == "Nothing needs to change.\n"
+    prepare_busy_switch()
+    before = tree("game")
+    expect output_of("preview game mods sharp") == """
+      set aside the older original of Data/Sky.dds
+      unlink Data/Sea.dds
+      unlink Music/theme.ogg
+      remove Music/
+      make Data/Trees/
+      store Data/Sky.dds
+      store game.exe
+      put back Data/Sea.dds
+      link game.exe -> /here/mods/Sharp/GAME.EXE
+      link Data/Trees/oak.nif -> /here/mods/Sharp/data/Trees/oak.nif
+      link Data/Sky.dds -> /here/mods/Sharp/data/sky.DDS
+
+      """
+    expect tree("game") == before
+  })
+}
+
+test "the status shows the mods, and what an update has undone" with scenarios {
+  with_game(() => {
+    expect output_of("status game") == "No mods are deployed.\n"
+    _ = output_of("deploy game mods both")
+    expect output_of("status game") == "Deployed: Sharp > Retro\n"
+
+    update("Data/Sea.dds", "new sea")
+    expect output_of("status game") == """
+      Deployed: Sharp > Retro
+      The game has changed since. Deploying again would:
+        set aside the older original of Data/Sea.dds
+        store Data/Sea.dds
+        link Data/Sea.dds -> /here/mods/Retro/DATA/SEA.DDS
+
+      """
+
+    _ = output_of("restore game")
+    expect output_of("status game") == "No mods are deployed.\n"
   })
 }

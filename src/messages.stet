@@ -1,5 +1,7 @@
 // What the commands print. Names come from downloaded mods, so each is made safe for a terminal.
 import printf { replace_control_chars }
+import ./plan { Plan }
+import ./record { Record }
 import ./switch { Outcome }
 
 pub fn outcome_text(outcome: Outcome) -> Text {
@@ -12,6 +14,37 @@ pub fn outcome_text(outcome: Outcome) -> Text {
   )
   lines.push(mods_line(outcome.mods))
   printable(lines)
+}
+
+pub fn plan_text(plan: Plan) -> Text {
+  if plan.is_empty() { "Nothing needs to change.\n" } else { printable(step_lines(plan)) }
+}
+
+// `repairs` are the steps from the game as it is to the record's goal.
+pub fn status_text(record: Record, repairs: Plan) -> Text {
+  mods = record.goal.mods
+  var lines = List<Text>()
+  if record.is_finished {
+    lines.push(mods_line(mods))
+    if not repairs.is_empty() {
+      lines.push("The game has changed since. Deploying again would:")
+    }
+  } else {
+    goal: Text = if mods.is_empty() { "the original game" } else { mods.join(" > ") }
+    lines.push("A switch to {goal} is half made. Run recover to finish it.")
+  }
+
+  printable(lines + step_lines(repairs).map(line => "  {line}"))
+}
+
+fn step_lines(plan: Plan) -> List<Text> {
+  plan.retire.map(path => "set aside the older original of {path}")
+    + plan.unlink.map(path => "unlink {path}")
+    + plan.remove_folders.map(path => "remove {path}/")
+    + plan.make_folders.map(path => "make {path}/")
+    + plan.store.map(path => "store {path}")
+    + plan.put_back.map((_, home) => "put back {home}")
+    + plan.link.map((path, target) => "link {path} -> {target}")
 }
 
 fn mods_line(mods: [Text]) -> Text {

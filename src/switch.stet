@@ -10,6 +10,14 @@ import ./survey { Survey }
 
 pub data Outcome { mods: List<Text>, plan: Plan, retired: List<Retired> }
 
+pub data HalfMade { cause: io.Error }
+
+pub HalfMade is Shown {
+  fn text(self) -> LogLine {
+    "{@cause}; the switch is half made, so run recover or restore"
+  }
+}
+
 pub fn switch_to(game: io.Folder, goal: Goal) -> Outcome { run(game, resume(game), goal) }
 
 // Finishes a half-made switch, or returns none if there isn't one. The steps are planned afresh,
@@ -30,14 +38,14 @@ fn resume(game: io.Folder) -> Record {
 fn run(game: io.Folder, before: Record, goal: Goal) -> Outcome {
   var retired = steps.clear_outgoing(game)  // A killed run may have left some.
   survey = Survey.of(game)
-  layout = Layout.of(survey, Originals.of(survey, before.made_folders), goal.library, goal.winners)
+  layout = layout_for(survey, before, goal)
   plan = Plan.between(survey, layout)
 
   // A folder is recorded before it's made, or after a kill it would pass for one of the game's.
   made_folders = before.made_folders.union(Set.of(plan.make_folders.map(key_of)))
   if not plan.is_empty() { Record { goal, made_folders, is_finished: false }.save(game) }
 
-  retired += steps.apply(game, plan)
+  retired += steps.apply(game, plan) catch cause { fail HalfMade { cause } }
   if goal.mods.is_empty() {
     record.forget(game)
   } else {
@@ -46,4 +54,14 @@ fn run(game: io.Folder, before: Record, goal: Goal) -> Outcome {
   }
 
   Outcome { mods: goal.mods, plan, retired }
+}
+
+// Returns the steps that a switch would take.
+pub fn preview(game: io.Folder, before: Record, goal: Goal) -> Plan {
+  survey = Survey.of(game)
+  Plan.between(survey, layout_for(survey, before, goal))
+}
+
+fn layout_for(survey: Survey, before: Record, goal: Goal) -> Layout {
+  Layout.of(survey, Originals.of(survey, before.made_folders), goal.library, goal.winners)
 }
