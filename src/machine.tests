@@ -1,6 +1,7 @@
 // Helpers for tests that run the real main on a simulated machine.
 import file_details
 import io
+import sim
 import system
 import server/scenarios { main_host, run_command }
 
@@ -36,4 +37,12 @@ pub fn update(path: Str, contents: Str) {
     game.remove(path)
     game.save(path, contents)
   })
+}
+
+// Runs a command, and calls `meanwhile` just before its nth file operation. Returns false if it
+// had fewer.
+pub fn interrupt(arguments: Str, operation: Int, meanwhile: concurrent fn()) -> Bool {
+  (_, interruption) =
+    sim.pause_at_file_operation(operation, 1m, () => run_command(arguments), _ => meanwhile())
+  interruption is not none
 }

@@ -1,11 +1,10 @@
 // These tests run the real main on a simulated machine.
 import file_details
-import sim
 import server/scenarios {
   CommandResult, check_concurrent, kill, main_host, power_loss, remove_file, run_command,
   write_file,
 }
-import ./machine { output_of, tree, update, visible_game }
+import ./machine { interrupt, output_of, tree, update, visible_game }
 
 fn with_game(scene: fn()) {
   scenarios.run(
@@ -229,14 +228,6 @@ test "an interrupted first deploy or last restore leaves no trace" with scenario
     _ = output_of("restore game")
     expect tree("game") == original
   })
-}
-
-// Runs a command, and calls `meanwhile` just before its nth file operation. Returns false if it
-// had fewer.
-fn interrupt(arguments: Str, operation: Int, meanwhile: concurrent fn()) -> Bool {
-  (_, interruption) =
-    sim.pause_at_file_operation(operation, 1m, () => run_command(arguments), _ => meanwhile())
-  interruption is not none
 }
 
 // More file operations than any of these switches has.
