@@ -1,15 +1,73 @@
 #!/bin/sh
-# Runs the built program, $PROGRAM, on a real disk. It starts in an empty folder.
+# Runs the built program, $PROGRAM, on a real disk, with the odd files that a game may have. It
+# starts in an empty folder.
 set -eu
 
-mkdir -p game/Data mods/Sharp/data mods/Retro/DATA
-echo 'game sky' > game/Data/Sky.dds
-echo 'sharp sky' > mods/Sharp/data/sky.dds
-echo 'retro sky' > mods/Retro/DATA/SKY.DDS
-printf 'Sharp\nRetro\n' > both
+# Every name in a folder with its mode and owner, and each file's inode, time and contents.
+fingerprint() {
+  find "$1" -type d -printf '%p %m %U\n' -o -printf '%p %y %m %U %i %n %T@ %l\n' | LC_ALL=C sort
+  find "$1" -type f -exec cksum {} + | LC_ALL=C sort
+}
 
-"$PROGRAM" report game mods both | grep -F 'Sharp > Retro'
-"$PROGRAM" deploy game mods both
-test "$(cat game/Data/Sky.dds)" = 'sharp sky'
+expect_contents() {
+  [ "$(cat "$1")" = "$2" ] || { echo "expected '$2' in $1, but got: $(cat "$1")"; exit 1; }
+}
+
+not_utf8=$(printf 'caf\351')
+long_name=$(printf '%0255d' 0)
+
+mkdir -p game/Data game/Empty mods/Sharp/data mods/Sharp/EMPTY/deep mods/Retro/DATA
+echo 'game sky' > game/Data/Sky.dds
+echo 'game sword' > game/Data/Épée.nif
+echo 'game cafe' > "game/$not_utf8"
+echo 'game long' > "game/$long_name"
+echo 'game library' > game/libgame.so.1
+chmod 444 game/Data/Sky.dds
+chmod 700 game/Empty
+ln game/Data/Sky.dds game/second_name
+ln -s libgame.so.1 game/libgame.so
+ln -s "$PWD/mods/Sharp/by_hand" game/by_hand
+ln -s / game/z:
+mkfifo game/pipe
+
+for path in data/sky.dds data/éPÉE.nif "$not_utf8" "$long_name" libgame.so by_hand EMPTY/deep/x; do
+  echo sharp > "mods/Sharp/$path"
+done
+echo retro > mods/Retro/DATA/SKY.DDS
+printf 'Sharp\nRetro\n' > sharp_first
+printf 'Retro\nSharp\n' > retro_first
+fingerprint game > game_before
+fingerprint mods > mods_before
+
+"$PROGRAM" report game mods sharp_first | grep -F 'Sharp > Retro > (game)'
+"$PROGRAM" deploy game mods sharp_first
+for path in Data/Sky.dds Data/Épée.nif "$not_utf8" "$long_name" libgame.so Empty/deep/x; do
+  expect_contents "game/$path" sharp
+done
+expect_contents game/libgame.so.1 'game library'
+
+# Steam's folders are often reached through links.
+ln -s game game_link
+ln -s mods mods_link
+"$PROGRAM" deploy game_link mods_link/ retro_first | grep -F 'Links: 1 made, 1 removed.'
+expect_contents game/Data/Sky.dds retro
+
+# A restore needs neither the mods nor the game's old location.
+mv game moved_game
+mv mods moved_mods
+"$PROGRAM" restore moved_game
+mv moved_game game
+mv moved_mods mods
+fingerprint game | diff game_before -
+fingerprint mods | diff mods_before -
+
+# This updater keeps a backup of what it replaces, which here is our link.
+"$PROGRAM" deploy game mods sharp_first
+mv game/Data/Sky.dds game/Data/Sky.dds.bak
+echo 'new sky' > game/Data/Sky.dds
+"$PROGRAM" deploy game mods sharp_first
+expect_contents game/Data/Sky.dds sharp
 "$PROGRAM" restore game
-test "$(cat game/Data/Sky.dds)" = 'game sky'
+expect_contents game/Data/Sky.dds 'new sky'
+expect_contents game/.modlayer/superseded/1/Data/Sky.dds 'game sky'
+[ ! -L game/Data/Sky.dds.bak ]
