@@ -35,6 +35,9 @@ pub fn Layout.of(
     every path in survey.stored { result.homes.has(path) != originals.superseded.has(path) }
   }
 
+  // A restore is never refused, and leaves no link.
+  claim if winners.is_empty() { succeeds and result.links.is_empty() }
+
   refuse_clashes(originals, winners)
 
   var speller = Speller(survey, originals), homes = Map<Text, Text>()

@@ -1,6 +1,7 @@
 import cli
 import error
 import io
+import unix
 import ./library
 import ./messages
 import ./mod_list
@@ -8,8 +9,26 @@ import ./originals { Originals }
 import ./ranking { Mod }
 import ./record { Goal, Record }
 import ./report
+import ./steps
 import ./survey { Survey }
 import ./switch { switch_to }
+
+// The record is the only file that's ever written or replaced. steps.stet says what may be deleted.
+claim never uses files except [
+  files.read,
+  io.Folder.open_to_edit,
+  io.Folder.lock,
+  io.Folder.rename_new,
+  io.Folder.remove,
+  io.Folder.make_folders,
+  io.Folder.remove_folder_if_empty,
+  io.Folder.sync_all,
+  io.Folder.sync_tree,
+  unix.FileControl.any_link_in,
+  Record.save,
+]
+
+claim never uses io.Folder.remove except [steps.apply, steps.clear_outgoing, record.forget]
 
 // Links mods into a game's folder, and puts the original game back.
 type Command =

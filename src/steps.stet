@@ -14,6 +14,11 @@ pub data Retired { path: Text, kept_at: Text }
 data Move { from: Text, to: Text }
 
 pub fn apply(game: io.Folder, plan: Plan) -> List<Retired> {
+  // Nothing is deleted but a link of ours, or a second name for a file that's in the game.
+  claim before io.Folder.remove(_, removed, _) {
+    last is_our_link(path: removed) returned true or last is_same_file(held: removed) returned true
+  }
+
   var retired = retire(game, originals_folder, plan.retire)
   prune(game, originals_folder)  // An empty folder could be in the way of a file to be stored.
 
@@ -73,6 +78,10 @@ fn unlink(game: io.Folder, links: [Text]) -> List<Retired> {
 
 // Deletes the outgoing links, and gives anything else among them back to the game.
 pub fn clear_outgoing(game: io.Folder) -> List<Retired> {
+  claim before io.Folder.remove(_, removed, _) {
+    last is_our_link(path: removed) returned true or last is_same_file(held: removed) returned true
+  }
+
   var deleted = List<Text>(), returning = List<Move>(), replaced = List<Text>()
   for path in files_below(game, outgoing_folder) {
     held = "{outgoing_folder}/{path}"
