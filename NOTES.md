@@ -13,3 +13,21 @@
 4. Wherever a switch is killed, I can finish it, or go back to the original game.
 5. A switch changes only the links that need changing.
 6. My mods are never changed.
+
+## Other rules
+- A line of the list may start with `+`, which is needed if the mod's name starts with `+`, `-` or `#`. A mod may be listed only once, and a disabled one needn't be installed.
+- Case is compared by Unicode's simple folding, so `É` is `é`, but `ß` isn't `ss`.
+- A link takes the game's spelling. A new folder takes that of the highest mod that needs it, and keeps it while it exists.
+- A mod's empty folders aren't deployed. A folder that was made for links is removed with them, unless something else is in it.
+- A deploy is refused, before it changes anything, if:
+  - a name is a file in the game or one mod, and a folder in another. A game's link to a folder counts as a file;
+  - a mod has two files that differ only in case, or overrides two such files of the game's;
+  - a mod is a symbolic link, or holds one, a pipe, a device, or anything named `.modlayer`;
+  - the game's folder and the mods folder overlap.
+- Every command refuses a game with another `.modlayer` further down, or with a folder that it can't read. It also refuses one that has modlayer's links but no `.modlayer`. If that was deleted, make an empty one, and a restore then removes the links.
+- A link is modlayer's if its target starts with `/./././`, wherever in the game it has been moved. Any other link is an original.
+- An update also supersedes an original by adding its name in another case, by making it a folder, or by making a folder above it a file or a link.
+- A half-made switch needn't be recovered: a deploy or a restore goes on from wherever it stopped. A switch that was killed before it saved its goal has changed nothing, and recovery leaves the old mods.
+- If an update makes the saved goal clash with the game, `recover` and `status` fail and name the clash. A restore still works.
+- A switch, even a restore, needs a little free space, and the files that it displaces have to be on the same file system as the top of the game. Otherwise it stops with nothing lost.
+- A command waits while another is switching the same game.
