@@ -51,6 +51,15 @@ pub fn Record.save(self, game: io.Folder) {
 
 // Removes the record, and the store too unless it has superseded files.
 pub fn forget(game: io.Folder) {
+  // Only the record is deleted, and what a killed save of it left behind.
+  claim before io.Folder.remove(_, removed, _) {
+    removed == record_file or any io.Folder.list_names(_, _) returned listed {
+      any name in listed {
+        file_trees.is_unfinished(name) and removed == "{store}/{name}"
+      }
+    }
+  }
+
   if not game.exists(store) { return }
 
   for name in game.list_names(store) {

@@ -13,11 +13,16 @@ pub data Retired { path: Text, kept_at: Text }
 
 data Move { from: Text, to: Text }
 
+// Nothing is deleted but an outgoing link of ours, or the store's name for a file that's also at
+// its own place in the game.
+spec fn may_delete(removed: Str) -> Bool {
+  (last is_our_link(path: removed) returned true and removed.starts_with("{outgoing_folder}/"))
+    or (last is_same_file(held: removed, path: place) returned true
+      and (removed == "{originals_folder}/{place}" or removed == "{outgoing_folder}/{place}"))
+}
+
 pub fn apply(game: io.Folder, plan: Plan) -> List<Retired> {
-  // Nothing is deleted but a link of ours, or a second name for a file that's in the game.
-  claim before io.Folder.remove(_, removed, _) {
-    last is_our_link(path: removed) returned true or last is_same_file(held: removed) returned true
-  }
+  claim before io.Folder.remove(_, removed, _) { may_delete(removed) }
 
   var retired = retire(game, originals_folder, plan.retire)
   prune(game, originals_folder)  // An empty folder could be in the way of a file to be stored.
@@ -64,6 +69,15 @@ fn retire(game: io.Folder, folder: Str, paths: [Text]) -> List<Retired> {
 }
 
 fn is_same_file(game: io.Folder, held: Str, path: Str) -> Bool {
+  // Both names were found to lead to one inode. Looking alike isn't enough.
+  claim if succeeds and result {
+    any io.Folder.stat(_, first) returned some(stored) {
+      first == held and any io.Folder.stat(_, second) returned some(current) {
+        second == path and current.device == stored.device and current.inode == stored.inode
+      }
+    }
+  }
+
   // An update may have turned a folder above `path` into a link.
   in_game = game.stat(path) catch io.Error { reason: :link, .. } { return false }
   in_game is not none and in_game == game.stat(held)
@@ -78,9 +92,7 @@ fn unlink(game: io.Folder, links: [Text]) -> List<Retired> {
 
 // Deletes the outgoing links, and gives anything else among them back to the game.
 pub fn clear_outgoing(game: io.Folder) -> List<Retired> {
-  claim before io.Folder.remove(_, removed, _) {
-    last is_our_link(path: removed) returned true or last is_same_file(held: removed) returned true
-  }
+  claim before io.Folder.remove(_, removed, _) { may_delete(removed) }
 
   var deleted = List<Text>(), returning = List<Move>(), replaced = List<Text>()
   for path in files_below(game, outgoing_folder) {

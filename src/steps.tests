@@ -1,3 +1,4 @@
+import file_details
 import system { FakeDisk }
 import ./survey { Survey }
 
@@ -51,4 +52,53 @@ test "a real file that has just replaced a link isn't deleted in its place" {
 test "an outgoing file whose place has been taken again is kept" {
   game = game_with([(".modlayer/outgoing/Data/sky", "new"), (each("Data/sky", "Data"), "newer")])
   expect clear_outgoing(game).map(file => game.read_text(file.kept_at)) == ["new"]
+}
+
+test "an outgoing file goes back, whether or not its folder is still there" {
+  game = game_with([(".modlayer/outgoing/Data/sky", "new"), (each("Data/sea", "sea"), "sea")])
+  expect clear_outgoing(game).is_empty()
+  expect game.read_text("Data/sky") == "new" and not game.exists(outgoing_folder)
+}
+
+test "an outgoing link that isn't ours goes back" {
+  game = game_with([("libgame.so.1", "")])
+  game.make_folders(outgoing_folder)
+  file_details.make_symlink_below(game, "{outgoing_folder}/libgame.so", "libgame.so.1")
+  expect clear_outgoing(game).is_empty()
+  expect file_details.link_target_in(game, "libgame.so") == "libgame.so.1".bytes
+}
+
+// Retires a file from either of the store's folders, and returns the contents that were kept.
+fn kept_after_retiring(game: io.Folder, folder: Str, path: Str) -> List<Text> {
+  retired = if folder == outgoing_folder {
+    clear_outgoing(game)
+  } else {
+    apply(game, Plan { retire: [path] })
+  }
+
+  expect not game.exists(folder)
+  retired.map(file => game.read_text(file.kept_at))
+}
+
+test "an older file is kept, even if its update has the same size, time or contents" {
+  (folder, update) = (each(originals_folder, outgoing_folder), each("new", "old"))
+  game = game_with([("{folder}/sky", "old"), ("sky", update)])
+  expect game.stat("sky")?.modified == game.stat("{folder}/sky")?.modified
+  expect kept_after_retiring(game, folder, "sky") == ["old"]
+  expect game.read_text("sky") == update
+}
+
+test "a second name that a power cut left is no older file" {
+  folder = each(originals_folder, outgoing_folder)
+  game = game_with([("{folder}/sky", "only")])
+  file_details.make_hard_link_in(game, "{folder}/sky", "sky")
+  expect kept_after_retiring(game, folder, "sky").is_empty()
+  expect game.read_text("sky") == "only" and not game.exists(superseded_folder)
+}
+
+test "an older file is kept, even if its place now leads back to it through a link" {
+  folder = each(originals_folder, outgoing_folder)
+  game = game_with([("{folder}/Data/sky", "old")])
+  file_details.make_symlink_below(game, "Data", "{folder}/Data")
+  expect kept_after_retiring(game, folder, "Data/sky") == ["old"]
 }

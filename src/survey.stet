@@ -53,6 +53,13 @@ pub fn Survey.of(game: io.Folder) -> Survey {
 }
 
 pub fn is_our_link(game: io.Folder, path: Str) -> Bool {
+  // This very path was read as a link, and its target has the mark.
+  claim if succeeds and result {
+    any file_details.link_target_in(_, link) returned target {
+      link == path and system.decode_file_name(target).starts_with("/./././")
+    }
+  }
+
   game.stat(path)?.kind == :link and marked_target(game, path) is not none
 }
 
