@@ -1,5 +1,6 @@
 // These tests run the real main on a simulated machine.
 import file_details
+import io
 import server/scenarios {
   CommandResult, check_concurrent, kill, main_host, power_loss, remove_file, run_command,
   write_file,
@@ -144,6 +145,19 @@ test "an update's file is the new original, and the older one is kept" with scen
       "Data/Trees/oak.nif = new oak",
       "game.exe = game",
     ]
+  })
+}
+
+test "the game may reuse the name of a folder that was once made for links" with scenarios {
+  with_game(() => {
+    _ = output_of("deploy game mods sharp")
+    _ = output_of(each("deploy game mods retro", "restore game"))
+    expect not visible_game().has("Data/Trees/")
+
+    main_host().run_function(() => io.make_folders("game/Data/Trees"))
+    if each(false, true) { _ = output_of("deploy game mods both") }
+    _ = output_of("restore game")
+    expect visible_game().has("Data/Trees/")
   })
 }
 

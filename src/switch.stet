@@ -36,24 +36,63 @@ fn resume(game: io.Folder) -> Record {
 }
 
 fn run(game: io.Folder, before: Record, goal: Goal) -> Outcome {
+  // The steps lead from the game as it was just found to this goal.
+  claim before steps.apply(_, plan) {
+    last Survey.of returned survey
+      and identical(plan, Plan.between(survey, layout_for(survey, before, goal)))
+  }
+
+  // No step is taken until recovery would know the goal, and each folder that's about to be made.
+  claim before steps.apply(_, plan) {
+    plan.is_empty()
+      or (last Record.save(saved, _) returned _ and identical(saved, begun(before, goal, plan)))
+  }
+
+  // A switch counts as finished only once all of its steps have succeeded.
+  claim before record.forget(_) { steps.apply returned _ and goal.mods.is_empty() }
+  claim before Record.save(saved, _) {
+    not saved.is_finished
+      or (last layout_for returned layout and any steps.apply(_, plan) returned _ {
+        identical(saved, finished(begun(before, goal, plan), layout))
+      })
+  }
+
   var retired = steps.clear_outgoing(game)  // A killed run may have left some.
   survey = Survey.of(game)
   layout = layout_for(survey, before, goal)
   plan = Plan.between(survey, layout)
 
-  // A folder is recorded before it's made, or after a kill it would pass for one of the game's.
-  made_folders = before.made_folders.union(Set.of(plan.make_folders.map(key_of)))
-  if not plan.is_empty() { Record { goal, made_folders, is_finished: false }.save(game) }
+  during = begun(before, goal, plan)
+  if not plan.is_empty() { during.save(game) }
 
   retired += steps.apply(game, plan) catch cause { fail HalfMade { cause } }
-  if goal.mods.is_empty() {
-    record.forget(game)
-  } else {
-    remaining = made_folders.intersection(Set.of(layout.folders.map(key_of)))
-    Record { goal, made_folders: remaining }.save(game)
-  }
+  if goal.mods.is_empty() { record.forget(game) } else { finished(during, layout).save(game) }
 
   Outcome { mods: goal.mods, plan, retired }
+}
+
+// A folder is recorded before it's made, or after a kill it would pass for one of the game's.
+fn begun(before: Record, goal: Goal, plan: Plan) -> Record {
+  claim not result.is_finished and identical(result.goal, goal)
+  claim every key: Text {
+    result.made_folders.has(key)
+      == (before.made_folders.has(key) or any folder in plan.make_folders { key_of(folder) == key })
+  }
+
+  made_folders = before.made_folders.union(Set.of(plan.make_folders.map(key_of)))
+  Record { goal, made_folders, is_finished: false }
+}
+
+// A folder that's no longer wanted is forgotten, since the game may go on to make one of that name.
+fn finished(during: Record, layout: Layout) -> Record {
+  claim result.is_finished and identical(result.goal, during.goal)
+  claim every key: Text {
+    result.made_folders.has(key)
+      == (during.made_folders.has(key) and any folder in layout.folders { key_of(folder) == key })
+  }
+
+  made_folders = during.made_folders.intersection(Set.of(layout.folders.map(key_of)))
+  Record { goal: during.goal, made_folders }
 }
 
 // Returns the steps that a switch would take.
