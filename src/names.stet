@@ -28,6 +28,11 @@ pub fn join(folder: Str, name: Str) -> Text {
   if folder.is_empty() { "{name}" } else { "{folder}/{name}" }
 }
 
+// Whether `folder`, which isn't the top, leads to `path`.
+pub spec fn is_inside(path: Str, folder: Str) -> Bool {
+  0 < folder.size < path.size and path[folder.size] == '/' and path.starts_with(folder)
+}
+
 // Returns the folders that lead to a path, nearest first, without the top.
 pub fn folders_above(path: Str) -> List<Text> {
   var folders = List<Text>(), folder = parent_of(path)

@@ -1,5 +1,6 @@
 // The steps that turn the game's folder from what it is into what it should be.
 import ./layout { Layout }
+import ./names { is_inside }
 import ./survey { Survey }
 
 // The fields are in the order that their steps are taken.
@@ -26,13 +27,36 @@ pub fn Plan.between(now: Survey, wanted: Layout) -> Plan {
   claim every path: Text { link_after(now, result, path) == wanted.links.get(path) }
 
   // A game's file is stored if a link is to take its place, and is otherwise left alone.
-  claim every path in now.files { result.store.has(path) == wanted.links.has(path) }
+  claim every path: Text {
+    result.store.has(path) == (now.files.has(path) and wanted.links.has(path))
+  }
 
-  // A stored original is retired only if it has no place. It goes back unless a link covers it.
-  claim every path in now.stored { result.retire.has(path) != wanted.homes.has(path) }
+  // A stored original is retired only if it has no place.
+  claim every path: Text {
+    result.retire.has(path) == (now.stored.has(path) and not wanted.homes.has(path))
+  }
+
+  // It goes back unless a link covers it, and nothing else does.
   claim every path, home in wanted.homes {
     wanted.links.has(home) or result.put_back.get(path) == home
   }
+
+  claim every path, home in result.put_back {
+    wanted.homes.get(path) == home and not wanted.links.has(home)
+  }
+
+  // Just the unwanted folders are removed, and just the missing ones are made.
+  claim every folder: Text {
+    result.remove_folders.has(folder)
+      == (now.folders.has(folder) and not wanted.folders.has(folder))
+  }
+
+  claim every folder: Text {
+    result.make_folders.has(folder) == (wanted.folders.has(folder) and not now.folders.has(folder))
+  }
+
+  // A folder is removed after those in it, or it wouldn't be empty.
+  claim is_deepest_first(result.remove_folders)
 
   var put_back = wanted.homes, link = wanted.links
   put_back.retain((_, home) => not wanted.links.has(home))
@@ -41,12 +65,42 @@ pub fn Plan.between(now: Survey, wanted: Layout) -> Plan {
   Plan {
     retire: now.stored.filter(path => not wanted.homes.has(path)),
     unlink: now.links.keys().filter(path => now.links.get(path) != wanted.links.get(path)),
-    remove_folders: now.folders.difference(wanted.folders).keys().sorted().reversed(),
+    remove_folders: deepest_first(now.folders.difference(wanted.folders)),
     make_folders: wanted.folders.difference(now.folders).keys().sorted(),
     store: now.files.filter(path => wanted.links.has(path)),
     put_back,
     link,
   }
+}
+
+fn deepest_first(folders: Set<Text>) -> List<Text> {
+  claim every folder: Text { result.has(folder) == folders.has(folder) }
+  claim is_deepest_first(result)
+
+  ordered = folders.keys().sorted().reversed()
+  prove every at in 0..ordered.size {
+    every later in at + 1..ordered.size { ordered[later] <= ordered[at] }
+  }
+
+  prove every at in 0..ordered.size {
+    every later in at + 1..ordered.size { not is_inside(ordered[later], ordered[at]) }
+  } by {
+    sorts_after_its_folder(ordered[later], ordered[at])
+  }
+
+  ordered
+}
+
+spec fn is_deepest_first(folders: [Text]) -> Bool {
+  every at in 0..folders.size {
+    every later in at + 1..folders.size { not is_inside(folders[later], folders[at]) }
+  }
+}
+
+proof fn sorts_after_its_folder(path: Str, folder: Str) {
+  claim if is_inside(path, folder) { folder < path }
+
+  if is_inside(path, folder) { less_past(folder, path, folder.size) }
 }
 
 spec fn link_after(now: Survey, plan: Plan, path: Text) -> Text? {
