@@ -35,12 +35,30 @@ pub spec fn is_inside(path: Str, folder: Str) -> Bool {
 
 // Returns the folders that lead to a path, nearest first, without the top.
 pub fn folders_above(path: Str) -> List<Text> {
+  claim every folder: Text { result.has(folder) == is_inside(path, folder) }
+
   var folders = List<Text>(), folder = parent_of(path)
   while not folder.is_empty() {
+    invariant folder.is_empty() or is_inside(path, folder)
+    invariant every other: Text {
+      folders.has(other) == (is_inside(path, other) and other.size > folder.size)
+    }
+
     folders.push(folder)
     folder = parent_of(folder)
   }
 
+  folders
+}
+
+// Returns the folders that lead to any of the paths.
+pub fn folders_of(paths: [Text]) -> Set<Text> {
+  claim every folder: Text {
+    result.has(folder) == any path in paths { is_inside(path, folder) }
+  }
+
+  var folders = Set<Text>()
+  for path in paths { folders.extend(folders_above(path)) }
   folders
 }
 

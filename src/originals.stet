@@ -1,5 +1,5 @@
 // Works out the game as it would be with no mods.
-import ./names { folders_above, key_of }
+import ./names { folders_above, folders_of, is_inside, key_of }
 import ./survey { Survey }
 
 pub data Originals {
@@ -13,30 +13,137 @@ pub data Originals {
 
 // `made_folders` has the keys of the folders that modlayer made.
 pub fn Originals.of(survey: Survey, made_folders: Set<Text>) -> Originals {
-  var files = Map<Text, List<Text>>(), folders = Set<Text>()
-  for path in survey.files {
-    files.get_or_insert(key_of(path), []).push(path)
-    folders.extend(folders_above(path))
+  // A file in the game is always an original, and so is a stored one until it's superseded.
+  claim is_by_key(result.files)
+  claim every path: Text {
+    is_listed(result.files, path)
+      == (survey.files.has(path) or (survey.stored.has(path) and not result.superseded.has(path)))
   }
 
-  for folder in survey.folders {
-    if made_folders.has(key_of(folder)) { continue }
-    folders.add(folder)
-    folders.extend(folders_above(folder))
+  // That happens just when an update has taken its place.
+  claim every path: Text {
+    result.superseded.has(path)
+      == (survey.stored.has(path) and has_lost_its_place(survey, made_folders, key_of(path)))
   }
 
-  folder_keys = Set.of(folders.map(key_of))
-  superseded = Set.of(survey.stored.filter(path => is_taken(key_of(path), files, folder_keys)))
-  for path in survey.stored {
-    if superseded.has(path) { continue }
-    files.get_or_insert(key_of(path), []).push(path)
-    folders.extend(folders_above(path).filter(folder => survey.folders.has(folder)))
+  // A folder that we made is the game's only while something of the game's belongs in it.
+  claim every folder: Text {
+    result.folders.has(folder)
+      == (is_games_folder(survey, made_folders, folder)
+        or (survey.folders.has(folder) and any path in survey.stored {
+          is_inside(path, folder) and not result.superseded.has(path)
+        }))
   }
+
+  var files = Map<Text, List<Text>>(), folders = games_folders(survey, made_folders)
+  list_all(edit files, survey.files)
+  superseded = superseded_among(survey.stored, files, folders)
+  prove every key: Text {
+    is_taken(key, files, folders) == has_lost_its_place(survey, made_folders, key)
+  } by {
+    prove files.has(key) == any file in survey.files { key_of(file) == key }
+    prove (any above, _ in files { is_inside(key, above) })
+      == any file in survey.files { is_inside(key, key_of(file)) }
+  }
+
+  current = survey.stored.filter(path => not superseded.has(path))
+  prove every path: Text {
+    current.has(path) == (survey.stored.has(path) and not superseded.has(path))
+  }
+
+  list_all(edit files, current)
+  folders.add_all(folders_of(current).intersection(survey.folders))
 
   Originals { files, folders, superseded }
 }
 
+pub spec fn is_by_key(files: Map<Text, List<Text>>) -> Bool {
+  every key, spellings in files {
+    spellings.size > 0 and every path in spellings { key_of(path) == key }
+  }
+}
+
+pub spec fn is_listed(files: Map<Text, List<Text>>, path: Text) -> Bool {
+  any _, spellings in files { spellings.has(path) }
+}
+
+// Whether we didn't make this folder, or else it has a file or a folder of the game's in it.
+pub spec fn is_games_folder(survey: Survey, made_folders: Set<Text>, folder: Text) -> Bool {
+  (any file in survey.files { is_inside(file, folder) }) or any own in survey.folders {
+    not made_folders.has(key_of(own)) and (own == folder or is_inside(own, folder))
+  }
+}
+
+// Whether the game now has something at this key, or a file where a folder above it was.
+pub spec fn has_lost_its_place(survey: Survey, made_folders: Set<Text>, key: Text) -> Bool {
+  (any file in survey.files { key_of(file) == key or is_inside(key, key_of(file)) })
+    or any folder: Text {
+      key_of(folder) == key and is_games_folder(survey, made_folders, folder)
+    }
+}
+
+fn list_all(edit files: Map<Text, List<Text>>, paths: [Text]) {
+  proved require is_by_key(files)
+  claim is_by_key(files)
+  claim every path: Text {
+    is_listed(files, path) == (is_listed(old files, path) or paths.has(path))
+  }
+
+  claim every key: Text {
+    files.has(key) == ((old files).has(key) or any path in paths { key_of(path) == key })
+  }
+
+  for at, path in paths {
+    invariant is_by_key(files)
+    invariant every other: Text {
+      is_listed(files, other) == (is_listed(old files, other) or paths[..at].has(other))
+    }
+
+    invariant every key: Text {
+      files.has(key) == ((old files).has(key) or any done in paths[..at] { key_of(done) == key })
+    }
+
+    files.get_or_insert(key_of(path), []).push(path)
+  }
+}
+
+fn games_folders(survey: Survey, made_folders: Set<Text>) -> Set<Text> {
+  claim every folder: Text {
+    result.has(folder) == is_games_folder(survey, made_folders, folder)
+  }
+
+  own = survey.folders.keys().filter(folder => not made_folders.has(key_of(folder)))
+  folders_of(survey.files).union(Set.of(own)).union(folders_of(own))
+}
+
+fn superseded_among(stored: [Text], files: Map<Text, List<Text>>, folders: Set<Text>) -> Set<Text> {
+  claim every path: Text {
+    result.has(path) == (stored.has(path) and is_taken(key_of(path), files, folders))
+  }
+
+  folder_keys = Set.of(folders.map(key_of))
+  prove every key: Text {
+    folder_keys.has(key) == any folder in folders { key_of(folder) == key }
+  }
+
+  var superseded = Set<Text>()
+  for at, path in stored {
+    invariant every other: Text {
+      superseded.has(other) == (stored[..at].has(other) and is_taken(key_of(other), files, folders))
+    }
+
+    key = key_of(path)
+    if files.has(key) or folder_keys.has(key) or folders_above(key).any(above => files.has(above)) {
+      superseded.add(path)
+    }
+  }
+
+  superseded
+}
+
 // A place is taken by a file or a folder of that name, or by a file where a folder above it was.
-fn is_taken(key: Str, files: Map<Text, List<Text>>, folder_keys: Set<Text>) -> Bool {
-  files.has(key) or folder_keys.has(key) or folders_above(key).any(above => files.has(above))
+spec fn is_taken(key: Text, files: Map<Text, List<Text>>, folders: Set<Text>) -> Bool {
+  files.has(key)
+    or (any folder in folders { key_of(folder) == key })
+    or any above, _ in files { is_inside(key, above) }
 }
