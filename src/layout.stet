@@ -1,6 +1,6 @@
 // Works out how the game's folder should look, down to the spelling of each name.
-import ./names { folders_above, join, key_of, last_name_of, parent_of }
-import ./originals { Originals }
+import ./names { folders_above, is_inside, join, key_of, last_name_of, parent_of }
+import ./originals { Originals, is_by_key }
 import ./ranking { Source }
 import ./survey { Survey }
 
@@ -30,10 +30,15 @@ pub fn Layout.of(
   library: Str,
   winners: Map<Text, Source>,
 ) -> Layout {
+  proved require is_by_key(originals.files)
+
   // Every stored original has a place to go back to, unless an update has taken it.
   claim if succeeds {
     every path in survey.stored { result.homes.has(path) != originals.superseded.has(path) }
   }
+
+  // A deploy is refused just when its files can't all be there.
+  claim fails == any key, _ in winners { clashes(originals, winners, key) }
 
   // A restore is never refused, and leaves no link.
   claim if winners.is_empty() { succeeds and result.links.is_empty() }
@@ -66,29 +71,69 @@ pub fn Layout.of(
   Layout { links, homes, folders }
 }
 
+// Whether the winner at this key is above or below another file, is in a folder's place, or would
+// override more than one of the game's files.
+pub spec fn clashes(originals: Originals, winners: Map<Text, Source>, key: Text) -> Bool {
+  (any other, _ in winners { is_inside(other, key) })
+    or (any file, _ in originals.files { is_inside(file, key) or is_inside(key, file) })
+    or (any folder in originals.folders { key_of(folder) == key })
+    or (originals.files.get(key) is some(spellings) and spellings.size > 1)
+}
+
 fn refuse_clashes(originals: Originals, winners: Map<Text, Source>) {
-  // Each folder's key, with something that needs it to be a folder.
-  var needed = Map<Text, Text>()
-  for folder in originals.folders { needed[key_of(folder)] = folder }
-  for key, spellings in originals.files {
-    for folder in folders_above(key) {
-      if not needed.has(folder) { needed[folder] = spellings[0] }
+  proved require is_by_key(originals.files)
+  claim fails == any key, _ in winners { clashes(originals, winners, key) }
+
+  var needed = needed_by_game(originals)
+  spec by_game = needed
+  for key, winner in winners {
+    invariant every folder: Text {
+      needed.has(folder)
+        == (by_game.has(folder)
+          or any done, _ in winners { not _rest.has(done) and is_inside(done, folder) })
     }
+
+    invariant every done, _ in winners {
+      _rest.has(done) or every file, _ in originals.files { not is_inside(done, file) }
+    }
+
+    if folders_above(key).first_where(folder => originals.files.has(folder)) is some(file) {
+      fail Clash.file_and_folder(originals.files[file][0], winner.in_library())
+    }
+
+    need_folders(edit needed, key, winner.in_library())
   }
 
   for key, winner in winners {
-    for folder in folders_above(key) {
-      if originals.files.get(folder) is some([file, ..]) {
-        fail Clash.file_and_folder(file, winner.in_library())
-      }
+    invariant every done, _ in winners { _rest.has(done) or not clashes(originals, winners, done) }
 
-      if not needed.has(folder) { needed[folder] = winner.in_library() }
-    }
-  }
-
-  for key, winner in winners {
     if needed.get(key) is some(folder) { fail Clash.file_and_folder(winner.in_library(), folder) }
     if originals.files.get(key) is some([first, second, ..]) { fail Clash.twins(first, second) }
+  }
+}
+
+// Returns each folder's key, with something of the game's that needs it to be a folder.
+fn needed_by_game(originals: Originals) -> Map<Text, Text> {
+  claim every key: Text {
+    result.has(key)
+      == ((any folder in originals.folders { key_of(folder) == key })
+        or any file, _ in originals.files { is_inside(file, key) })
+  }
+
+  var needed = Map<Text, Text>()
+  for folder in originals.folders { needed[key_of(folder)] = folder }
+  for key, spellings in originals.files { need_folders(edit needed, key, spellings[0]) }
+  needed
+}
+
+// Notes that `file` needs the folders above its key, unless something else already does.
+fn need_folders(edit needed: Map<Text, Text>, key: Str, file: Str) {
+  claim every folder: Text {
+    needed.has(folder) == ((old needed).has(folder) or is_inside(key, folder))
+  }
+
+  for folder in folders_above(key) {
+    if not needed.has(folder) { needed[folder] = file }
   }
 }
 
