@@ -1,7 +1,7 @@
 // Works out how the game's folder should look, down to the spelling of each name.
-import ./names { folders_above, is_inside, join, key_of, last_name_of, parent_of }
+import ./names { folders_above, folders_of, has_key, is_inside, is_same_name, key_of, parent_of }
 import ./originals { Originals, is_by_key }
-import ./ranking { Source }
+import ./ranking { Source, are_by_key }
 import ./survey { Survey }
 
 pub data Layout {
@@ -32,9 +32,36 @@ pub fn Layout.of(
 ) -> Layout {
   proved require is_by_key(originals.files)
 
+  claim if succeeds and are_by_key(winners) { are_links_for(result.links, winners, library) }
+
+  // A link that overrides an original goes exactly where that belongs, so the game can't read both.
+  claim if succeeds {
+    every key, spellings in originals.files {
+      if winners.has(key) {
+        every path in spellings { result.links.has(result.homes.get(path) else path) }
+      }
+    }
+  }
+
   // Every stored original has a place to go back to, unless an update has taken it.
   claim if succeeds {
-    every path in survey.stored { result.homes.has(path) != originals.superseded.has(path) }
+    every path: Text {
+      result.homes.has(path) == (survey.stored.has(path) and not originals.superseded.has(path))
+    }
+  }
+
+  claim if succeeds {
+    every path, home in result.homes { is_home_of(home, path, survey) }
+  }
+
+  // The game keeps its folders, and gets only those that a link or an original needs.
+  claim if succeeds {
+    every folder: Text {
+      result.folders.has(folder)
+        == (originals.folders.has(folder)
+          or (any _, home in result.homes { is_inside(home, folder) })
+          or any path, _ in result.links { is_inside(path, folder) })
+    }
   }
 
   // A deploy is refused just when its files can't all be there.
@@ -45,30 +72,112 @@ pub fn Layout.of(
 
   refuse_clashes(originals, winners)
 
-  var speller = Speller(survey, originals), homes = Map<Text, Text>()
-  for path in survey.stored {
-    if originals.superseded.has(path) { continue }
+  var speller = Speller(survey, originals)
+  homes = homes_for(survey, originals.superseded, edit speller)
+  links = links_for(winners, library, originals.files, homes, edit speller)
+  folders = originals.folders.union(folders_of(homes.values())).union(folders_of(links.keys()))
 
-    // An update may have removed the folder, or changed its case.
+  Layout { links, homes, folders }
+}
+
+// Each winner has one link, at its own path in some case, to its own file, and there are no others.
+pub spec fn are_links_for(
+  links: Map<Text, Text>,
+  winners: Map<Text, Source>,
+  library: Str,
+) -> Bool {
+  (every key, _ in winners {
+    any path, _ in links { has_key(path, key) }
+  })
+    and (every path, target in links {
+      any key, winner in winners {
+        has_key(path, key) and leads_to(target, library, winner.mod, winner.path)
+      }
+    })
+    and every path, _ in links {
+      every other, _ in links { other == path or not is_same_name(other, path) }
+    }
+}
+
+pub spec fn leads_to(target: Str, library: Str, mod: Str, path: Str) -> Bool {
+  target.bytes == library.bytes + "/".bytes + mod.bytes + "/".bytes + path.bytes
+}
+
+// An original goes back to the very path that it came from, unless an update has removed its folder
+// or changed that folder's case.
+pub spec fn is_home_of(home: Text, path: Text, survey: Survey) -> Bool {
+  is_same_name(home, path)
+    and (home == path or (path.has('/') and not survey.folders.has(parent_of(path))))
+}
+
+fn homes_for(survey: Survey, superseded: Set<Text>, edit speller: Speller) -> Map<Text, Text> {
+  claim every path: Text {
+    result.has(path) == (survey.stored.has(path) and not superseded.has(path))
+  }
+
+  claim every path, home in result { is_home_of(home, path, survey) }
+
+  var homes = Map<Text, Text>()
+  for path in survey.stored {
+    if superseded.has(path) { continue }
     homes[path] = if survey.folders.has(parent_of(path)) { path } else { speller.file(path) }
   }
 
+  homes
+}
+
+fn links_for(
+  winners: Map<Text, Source>,
+  library: Str,
+  files: Map<Text, List<Text>>,
+  homes: Map<Text, Text>,
+  edit speller: Speller,
+) -> Map<Text, Text> {
+  proved require is_by_key(files)
+  proved require every path, home in homes { is_same_name(home, path) }
+  claim if are_by_key(winners) { are_links_for(result, winners, library) }
+  claim every key, spellings in files {
+    if winners.has(key) and spellings.size == 1 {
+      result.has(homes.get(spellings[0]) else spellings[0])
+    }
+  }
+
+  spec is_keyed = are_by_key(winners)
   var links = Map<Text, Text>()
   for key, winner in winners {
-    path = if originals.files.get(key) is some([original]) {
+    invariant not is_keyed or every done, _ in winners {
+      _rest.has(done) or any path, _ in links { has_key(path, done) }
+    }
+
+    invariant not is_keyed or every path, target in links {
+      any done, source in winners {
+        not _rest.has(done)
+          and has_key(path, done)
+          and leads_to(target, library, source.mod, source.path)
+      }
+    }
+
+    invariant not is_keyed or every path, _ in links {
+      every other, _ in links { other == path or not is_same_name(other, path) }
+    }
+
+    invariant every done, spellings in files {
+      if winners.has(done) and not _rest.has(done) and spellings.size == 1 {
+        links.has(homes.get(spellings[0]) else spellings[0])
+      }
+    }
+
+    path = if files.get(key) is some([original]) {
       homes.get(original) else original
     } else {
       speller.file(winner.path)
     }
 
+    prove not is_keyed or has_key(path, key)
     links[path] = "{library}/{winner.in_library()}"
   }
 
-  var folders = originals.folders
-  for _, home in homes { folders.extend(folders_above(home)) }
-  for path, _ in links { folders.extend(folders_above(path)) }
-
-  Layout { links, homes, folders }
+  links
 }
 
 // Whether the winner at this key is above or below another file, is in a folder's place, or would
@@ -140,6 +249,8 @@ fn need_folders(edit needed: Map<Text, Text>, key: Str, file: Str) {
 // Gives each folder one spelling: the game's, or else the one that's on the disk, so that no link
 // has to move, or else the first that's asked for. Both maps are by key.
 type Speller { chosen: Map<Text, Text>, on_disk: Map<Text, Text> }
+  claim every key, folder in @chosen { has_key(folder, key) }
+  claim every key, folder in @on_disk { has_key(folder, key) }
 
 fn Speller.new(survey: Survey, originals: Originals) -> Speller {
   Speller {
@@ -149,10 +260,20 @@ fn Speller.new(survey: Survey, originals: Originals) -> Speller {
   }
 }
 
-fn Speller.file(edit self, path: Str) -> Text { join(@folder(parent_of(path)), last_name_of(path)) }
+fn Speller.file(edit self, path: Str) -> Text {
+  claim is_same_name(result, path)
+  claim path.has('/') or result == path
+
+  slash = path.find_last('/') else return path
+  (folder, name) = (path[..slash], path[slash + 1..])
+  respelled = @folder(folder)
+  proof names.respelling_keeps_key(folder, respelled, name)
+  prove path.bytes == folder.bytes + "/".bytes + name.bytes
+  "{respelled}/{name}"
+}
 
 fn Speller.folder(edit self, path: Str) -> Text {
-  if path.is_empty() { return "" }
+  claim is_same_name(result, path)
 
   key = key_of(path)
   if @chosen.get(key) is some(spelling) { return spelling }

@@ -15,7 +15,35 @@ pub const outgoing_folder = ".modlayer/outgoing"
 
 // Paths that differ only in case have the same key. As on Windows, one character only ever matches
 // one other, so "ß" isn't "ss".
-pub fn key_of(path: Str) -> Text { unicode.fold_simple(path) }
+pub fn key_of(path: Str) -> Text {
+  claim has_key(path, result)
+
+  unicode.fold_simple(path)
+}
+
+pub spec fn has_key(path: [u8], key: [u8]) -> Bool { unicode.folded(path) == key }
+
+pub spec fn is_same_name(a: [u8], b: [u8]) -> Bool { unicode.folded(a) == unicode.folded(b) }
+
+// Spelling a path's folder in another case doesn't change its key.
+pub proof fn respelling_keeps_key(folder: Str, respelled: Str, name: Str) {
+  require is_same_name(folder, respelled)
+  claim is_same_name(
+    folder.bytes + "/".bytes + name.bytes,
+    respelled.bytes + "/".bytes + name.bytes,
+  )
+
+  key_splits_at_slash(folder, name)
+  key_splits_at_slash(respelled, name)
+}
+
+proof fn key_splits_at_slash(folder: Str, name: Str) {
+  claim unicode.folded(folder.bytes + "/".bytes + name.bytes)
+    == unicode.folded(folder) + "/".bytes + unicode.folded(name)
+
+  utf8_chars_join(folder.bytes + "/".bytes, name)
+  utf8_chars_join(folder, "/")
+}
 
 pub fn parent_of(path: Str) -> Str { path[..path.find_last('/') else return ""] }
 

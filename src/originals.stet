@@ -1,5 +1,5 @@
 // Works out the game as it would be with no mods.
-import ./names { folders_above, folders_of, is_inside, key_of }
+import ./names { folders_above, folders_of, has_key, is_inside, key_of }
 import ./survey { Survey }
 
 pub data Originals {
@@ -59,7 +59,7 @@ pub fn Originals.of(survey: Survey, made_folders: Set<Text>) -> Originals {
 
 pub spec fn is_by_key(files: Map<Text, List<Text>>) -> Bool {
   every key, spellings in files {
-    spellings.size > 0 and every path in spellings { key_of(path) == key }
+    spellings.size > 0 and every path in spellings { has_key(path, key) }
   }
 }
 

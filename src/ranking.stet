@@ -1,9 +1,9 @@
 // Decides which mod wins each path.
-import ./names { key_of }
+import ./names { has_key, key_of }
 
 // `files` has each path as the mod spells it, by its key.
 pub type Mod { pub readonly name: Text, pub readonly files: Map<Text, Text> }
-  claim every key, path in @files { key == key_of(path) }
+  claim every key, path in @files { has_key(path, key) }
 
 // A file of a mod. `path` is below the mod's own folder.
 pub data Source { mod: Text, path: Text }
@@ -38,6 +38,10 @@ pub fn Mod.new(name: Str, paths: [Text]) -> Mod {
   Mod { name, files }
 }
 
+pub spec fn are_by_key(winners: Map<Text, Source>) -> Bool {
+  every key, winner in winners { has_key(winner.path, key) }
+}
+
 // Returns the winning file for each key. `mods` are the enabled ones, highest rank first.
 pub fn winners(mods: [Mod]) -> Map<Text, Source> {
   // A winner is the file of a mod that supplies the path, and no higher mod supplies it.
@@ -54,9 +58,15 @@ pub fn winners(mods: [Mod]) -> Map<Text, Source> {
     every key, _ in mod.files { result.has(key) }
   }
 
+  claim are_by_key(result)
+
   var won = Map<Text, Source>()
   for mod in mods {
+    invariant are_by_key(won)
+
     for key, path in mod.files {
+      invariant are_by_key(won)
+
       if not won.has(key) { won[key] = Source { mod: mod.name, path } }
     }
   }
