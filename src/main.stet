@@ -64,6 +64,10 @@ fn Selection.read_mods(self) -> List<Mod> {
 }
 
 fn Selection.goal(self) -> Goal {
+  claim if succeeds {
+    last Selection.read_mods returned mods and identical(result.winners, ranking.winners(mods))
+  }
+
   mods = @read_mods()
   Goal {
     library: io.real_path(@mods.path()),

@@ -1,5 +1,5 @@
 // Works out the game as it would be with no mods.
-import ./names { folders_above, folders_of, has_key, is_inside, key_of }
+import ./names { folders_above, folders_of, has_key, is_inside, is_same_name, key_of }
 import ./survey { Survey }
 
 pub data Originals {
@@ -26,6 +26,11 @@ pub fn Originals.of(survey: Survey, made_folders: Set<Text>) -> Originals {
       == (survey.stored.has(path) and has_lost_its_place(survey, made_folders, key_of(path)))
   }
 
+  // So an older file never stands in for an update's, in any case.
+  claim every path in survey.stored {
+    result.superseded.has(path) or every file in survey.files { not is_same_name(file, path) }
+  }
+
   // A folder that we made is the game's only while something of the game's belongs in it.
   claim every folder: Text {
     result.folders.has(folder)
@@ -46,13 +51,25 @@ pub fn Originals.of(survey: Survey, made_folders: Set<Text>) -> Originals {
       == any file in survey.files { is_inside(key, key_of(file)) }
   }
 
+  prove every path in survey.stored {
+    superseded.has(path) or every file in survey.files { not is_same_name(file, path) }
+  } by {
+    prove every file in survey.files { is_listed(files, file) }
+  }
+
   current = survey.stored.filter(path => not superseded.has(path))
   prove every path: Text {
     current.has(path) == (survey.stored.has(path) and not superseded.has(path))
   }
 
   list_all(edit files, current)
-  folders.add_all(folders_of(current).intersection(survey.folders))
+  holding_stored = folders_of(current)
+  prove every folder: Text {
+    holding_stored.has(folder)
+      == any path in survey.stored { is_inside(path, folder) and not superseded.has(path) }
+  }
+
+  folders.add_all(holding_stored.intersection(survey.folders))
 
   Originals { files, folders, superseded }
 }
@@ -121,6 +138,10 @@ fn superseded_among(stored: [Text], files: Map<Text, List<Text>>, folders: Set<T
     result.has(path) == (stored.has(path) and is_taken(key_of(path), files, folders))
   }
 
+  claim every path in stored {
+    result.has(path) or every key, _ in files { not has_key(path, key) }
+  }
+
   folder_keys = Set.of(folders.map(key_of))
   prove every key: Text {
     folder_keys.has(key) == any folder in folders { key_of(folder) == key }
@@ -130,6 +151,10 @@ fn superseded_among(stored: [Text], files: Map<Text, List<Text>>, folders: Set<T
   for at, path in stored {
     invariant every other: Text {
       superseded.has(other) == (stored[..at].has(other) and is_taken(key_of(other), files, folders))
+    }
+
+    invariant every done in stored[..at] {
+      superseded.has(done) or every taken, _ in files { not has_key(done, taken) }
     }
 
     key = key_of(path)

@@ -103,7 +103,7 @@ proof fn sorts_after_its_folder(path: Str, folder: Str) {
   if is_inside(path, folder) { less_past(folder, path, folder.size) }
 }
 
-spec fn link_after(now: Survey, plan: Plan, path: Text) -> Text? {
+pub spec fn link_after(now: Survey, plan: Plan, path: Text) -> Text? {
   if plan.link.has(path) { return plan.link.get(path) }
   if plan.unlink.has(path) { none } else { now.links.get(path) }
 }

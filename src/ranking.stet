@@ -1,5 +1,5 @@
 // Decides which mod wins each path.
-import ./names { has_key, key_of }
+import ./names { has_key, is_same_name, key_of }
 
 // `files` has each path as the mod spells it, by its key.
 pub type Mod { pub readonly name: Text, pub readonly files: Map<Text, Text> }
@@ -19,6 +19,10 @@ pub SuppliedTwice is Shown {
 }
 
 pub fn Mod.new(name: Str, paths: [Text]) -> Mod {
+  claim fails == any at, path in paths {
+    any earlier in paths[..at] { is_same_name(earlier, path) }
+  }
+
   claim if succeeds { result.name == name }
   claim if succeeds {
     every path in paths { result.files.get(key_of(path)) == path }
@@ -29,7 +33,9 @@ pub fn Mod.new(name: Str, paths: [Text]) -> Mod {
   }
 
   var files = Map<Text, Text>()
-  for path in paths {
+  for at, path in paths {
+    invariant every key, earlier in files { has_key(earlier, key) and paths[..at].has(earlier) }
+
     key = key_of(path)
     if files.get(key) is some(first) { fail SuppliedTwice { mod: name, first, second: path } }
     files[key] = path

@@ -1,8 +1,8 @@
 // A switch takes a game from whatever state it's in to a goal. Callers hold the game's lock.
 import io
+import ./course { Course }
 import ./layout { Layout }
 import ./names { key_of, store }
-import ./originals { Originals }
 import ./plan { Plan }
 import ./record { Goal, Record }
 import ./steps { Retired }
@@ -39,7 +39,7 @@ fn run(game: io.Folder, before: Record, goal: Goal) -> Outcome {
   // The steps lead from the game as it was just found to this goal.
   claim before steps.apply(_, plan) {
     last Survey.of returned survey
-      and identical(plan, Plan.between(survey, layout_for(survey, before, goal)))
+      and identical(plan, Course.of(survey, before.made_folders, goal).plan)
   }
 
   // No step is taken until recovery would know the goal, and each folder that's about to be made.
@@ -52,15 +52,13 @@ fn run(game: io.Folder, before: Record, goal: Goal) -> Outcome {
   claim before record.forget(_) { steps.apply returned _ and goal.mods.is_empty() }
   claim before Record.save(saved, _) {
     not saved.is_finished
-      or (last layout_for returned layout and any steps.apply(_, plan) returned _ {
-        identical(saved, finished(begun(before, goal, plan), layout))
-      })
+      or (steps.apply returned _
+        and last Course.of returned course
+        and identical(saved, finished(begun(before, goal, course.plan), course.layout)))
   }
 
   var retired = steps.clear_outgoing(game)  // A killed run may have left some.
-  survey = Survey.of(game)
-  layout = layout_for(survey, before, goal)
-  plan = Plan.between(survey, layout)
+  Course { layout, plan } = take Course.of(Survey.of(game), before.made_folders, goal)
 
   during = begun(before, goal, plan)
   if not plan.is_empty() { during.save(game) }
@@ -97,10 +95,5 @@ fn finished(during: Record, layout: Layout) -> Record {
 
 // Returns the steps that a switch would take.
 pub fn preview(game: io.Folder, before: Record, goal: Goal) -> Plan {
-  survey = Survey.of(game)
-  Plan.between(survey, layout_for(survey, before, goal))
-}
-
-fn layout_for(survey: Survey, before: Record, goal: Goal) -> Layout {
-  Layout.of(survey, Originals.of(survey, before.made_folders), goal.library, goal.winners)
+  Course.of(Survey.of(game), before.made_folders, goal).plan
 }
