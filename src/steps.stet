@@ -21,8 +21,28 @@ spec fn may_delete(removed: Str) -> Bool {
       and (removed == "{originals_folder}/{place}" or removed == "{outgoing_folder}/{place}"))
 }
 
+spec fn is_in_store(path: Str) -> Bool { path.starts_with(".modlayer/") }
+
 pub fn apply(game: io.Folder, plan: Plan) -> List<Retired> {
   claim before io.Folder.remove(_, removed, _) { may_delete(removed) }
+
+  // Outside the store, only what the plan names is moved, removed or linked.
+  claim before io.Folder.rename_new(_, from, to, _, _) {
+    is_in_store(from)
+      or (plan.store.has(from) and to == "{originals_folder}/{from}")
+      or (plan.unlink.has(from) and to == "{outgoing_folder}/{from}")
+  }
+
+  claim before io.Folder.remove_folder_if_empty(_, folder, _) {
+    is_in_store(folder) or plan.remove_folders.has(folder)
+  }
+
+  claim before make_link(_, path, target) { plan.link.get(path) == target }
+
+  // No link is left out.
+  claim if succeeds {
+    every wanted, _ in plan.link { make_link(path: wanted) returned _ }
+  }
 
   var retired = retire(game, originals_folder, plan.retire)
   prune(game, originals_folder)  // An empty folder could be in the way of a file to be stored.
