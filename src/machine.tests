@@ -18,7 +18,14 @@ pub fn tree(folder: Path) -> List<Text> {
     :folder => "{entry.name}/"
     :link => {
       target = system.decode_file_name(file_details.link_target(entry.path))
-      "{entry.name} -> {io.read_text(system.any_path(target))}"
+      contents = io.read_text(system.any_path(target)) catch io.Error {
+        reason: :missing | :not_folder | :is_folder,
+        ..,
+      } {
+        "(nothing)"
+      }
+
+      "{entry.name} -> {contents}"
     }
     else => "{entry.name} = {io.read_text(entry.path)}"
   }))
