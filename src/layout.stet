@@ -253,11 +253,26 @@ type Speller { chosen: Map<Text, Text>, on_disk: Map<Text, Text> }
   claim every key, folder in @on_disk { has_key(folder, key) }
 
 fn Speller.new(survey: Survey, originals: Originals) -> Speller {
-  Speller {
-    // Sorting makes the choice between a game's "Data" and "data" the same in every run.
-    chosen: Map.of(originals.folders.keys().sorted(), folder => (key_of(folder), folder)),
-    on_disk: Map.of(survey.folders.keys(), folder => (key_of(folder), folder)),
+  // Sorting makes the choice between a game's "Data" and "data" the same in every run.
+  var chosen = by_key(originals.folders.keys().sorted())
+
+  // But if one of them already has links that override nothing, those needn't move to the other.
+  if chosen.size < originals.folders.size {
+    for link, _ in survey.links {
+      if originals.files.has(key_of(link)) { continue }
+      folder = folders_above(link).first_where(above => originals.folders.has(above)) else continue
+      chosen[key_of(folder)] = folder
+    }
   }
+
+  Speller { chosen, on_disk: by_key(survey.folders.keys()) }
+}
+
+// Of several folders that have one key, the last is kept.
+fn by_key(folders: [Text]) -> Map<Text, Text> {
+  claim every key, folder in result { has_key(folder, key) }
+
+  Map.of(folders, folder => (key_of(folder), folder))
 }
 
 fn Speller.file(edit self, path: Str) -> Text {

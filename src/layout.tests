@@ -23,6 +23,19 @@ test "a folder that we made keeps its spelling when a higher mod arrives" {
   expect layout.links.keys() == ["maps/a", "maps/b"]
 }
 
+test "a link stays where it is when an update adds its folder in another case" {
+  (folder, other) = each(("Data", "data"), ("data", "Data"))
+  link = each("{folder}/new", "{folder}/made/new")
+  survey = Survey {
+    links: Map.of_pairs([(link, "/mods/A/{link}"), ("{other}/sky", "/mods/A/DATA/sky")]),
+    folders: Set.of(["Data", "data", "{folder}/made"]),
+    stored: ["{other}/sky"],
+  }
+
+  expect layout_of(survey, [Mod("A", [link, "DATA/sky"])], made: ["data/made"]).links
+    == survey.links
+}
+
 test "an original goes back to its own folder, of two that differ in case" {
   survey = Survey { folders: Set.of(["Data", "data"]), stored: ["Data/a", "data/b"] }
   expect layout_of(survey, []).homes.values() == ["Data/a", "data/b"]
