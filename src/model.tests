@@ -4,7 +4,7 @@ import file_details
 import io
 import random
 import server/scenarios { kill, main_host, run_command, write_file }
-import ./machine { interrupt, output_of, tree, update, visible_game }
+import ./machine { interrupt, output_of, tree, visible_game }
 import ./main
 
 // These few paths often meet: in another case, or as a file and a folder.
@@ -18,6 +18,7 @@ table Place   | path: Str {
   deep_other  | "d/E/b"
   apart       | "n/a"
   over_deep   | "d/e"
+  over_apart  | "n"
 }
 
 type ModName = red | green | blue
@@ -29,6 +30,8 @@ type Event =
   | killed_restore(operation: u8)
   | recover
   | game_update(pick: u8, changes_case: Bool)
+  | new_game_file(Place)
+  | new_game_folder(Place)
   | deleted_link(pick: u8)
   | mod_change(ModName, Place)
 
@@ -38,24 +41,59 @@ data File { owner: Text, path: Text, contents: Text }
 // The enabled mods, and the files that they had when a switch began, both highest rank first.
 data Goal { order: List<Text> = [], files: List<File> = [] }
 
-data Model { files: List<File> = [], goal: Goal = Goal {}, is_half_made: Bool = false }
+data Model {
+  files: List<File> = [],
+  folders: List<Text> = [],    // those that the game made
+  for_links: List<Text> = [],  // those that modlayer made, or was about to when it was killed
+  superseded: List<File> = [],
+  updates: List<Text> = [],  // the contents of each file that an update wrote
+  goal: Goal = Goal {},
+  is_half_made: Bool = false,
+}
 
 fn same(a: Str, b: Str) -> Bool { a.lower_ascii() == b.lower_ascii() }
 
 fn is_above(a: Str, b: Str) -> Bool { b.lower_ascii().starts_with("{a.lower_ascii()}/") }
 
+fn meet(a: Str, b: Str) -> Bool { same(a, b) or is_above(a, b) or is_above(b, a) }
+
+fn has_name(paths: [Text], name: Str) -> Bool { paths.any(path => same(path, name)) }
+
+fn leading_to(path: Str) -> List<Text> {
+  var folders = List<Text>()
+  for at, byte in path.bytes {
+    if byte == '/' { folders.push(path[..at]) }
+  }
+
+  folders
+}
+
 fn Model.files_of(self, owner: Str) -> List<File> { @files.filter(file => file.owner == owner) }
 
 // Writes a file, unless its owner already has something in the way.
 fn Model.install(edit self, owner: Str, path: Str) {
-  for other in @files_of(owner) {
-    if same(other.path, path) or is_above(other.path, path) or is_above(path, other.path) { return }
+  if not @files_of(owner).any(other => meet(other.path, path)) {
+    @write(File { owner, path, contents: "{owner}'s {path}" })
   }
+}
 
-  contents = "{owner}'s {path}"
-  remove_from(folder_of(owner), path)  // An empty folder may be left there.
-  write_file("{folder_of(owner)}/{path}", contents)
-  @files.push(File { owner, path, contents })
+fn Model.write(edit self, file: File) {
+  remove_from(folder_of(file.owner), file.path)  // A mod may have an empty folder there.
+  write_file("{folder_of(file.owner)}/{file.path}", file.contents)
+  @files.push(file)
+  if file.owner == "game" { @add_folders(leading_to(file.path)) }
+}
+
+// The game can't take over a folder that was made for links, except by keeping something in it.
+fn Model.add_folders(edit self, folders: [Text]) {
+  for folder in folders {
+    if not has_name(@for_links, folder) { @folders.push_unique(folder) }
+  }
+}
+
+fn Model.game_folders(self) -> List<Text> {
+  paths = @folders + @files_of("game").map(file => file.path)
+  Set.of(@folders + paths.flat_map(path => leading_to(path))).keys()
 }
 
 fn folder_of(owner: Str) -> Text {
@@ -87,6 +125,7 @@ fn Model.expected(self, goal: Goal) -> List<File>? {
     if not seen.any(higher => same(higher.path, file.path)) { seen.push(file) }
   }
 
+  if goal.files.any(file => has_name(@game_folders(), file.path)) { return none }
   if seen.any(a => seen.any(b => is_above(a.path, b.path))) { none } else { seen }
 }
 
@@ -100,18 +139,21 @@ fn in_any_case(lines: [Text]) -> List<Text> {
   lines.filter(line => not line.ends_with("/")).map(line => line.lower_ascii()).sorted()
 }
 
-fn game_files() -> List<io.Entry> {
-  entries = main_host()
+fn game_entries() -> List<io.Entry> {
+  main_host()
     .run_function(() => io.Folder.open_to_read("game").walk("", folder => folder != ".modlayer"))
-  entries.filter(entry => entry.stat.kind is not :folder)
 }
 
-// Each link's Stat, which tells it from one that was made again, by its target.
-fn links() -> Map<List<u8>, io.Stat> {
+fn game_files() -> List<io.Entry> {
+  game_entries().filter(entry => entry.stat.kind is not :folder)
+}
+
+// Each link by its target. Its Stat tells it from one that was made again.
+fn links() -> Map<List<u8>, io.Entry> {
   entries = game_files().filter(entry => entry.stat.kind is :link)
   main_host().run_function(() => {
     game = io.Folder.open_to_read("game")
-    Map.of(entries, entry => (file_details.link_target_in(game, entry.name), entry.stat))
+    Map.of(entries, entry => (file_details.link_target_in(game, entry.name), entry))
   })
 }
 
@@ -134,24 +176,65 @@ fn Model.switch(edit self, arguments: Str, goal: Goal) {
   }
 
   _ = output_of(arguments)
-  @goal = goal
+  @begin(goal)
   @finish()
   for target, link in links() {
-    if links_before.get(target) is some(earlier) { expect link == earlier }
+    earlier = links_before.get(target) else continue
+    expect (link.stat == earlier.stat) == @is_spelled_as_game(earlier.name)
   }
+}
+
+// A link has to move just when the game has taken its name or its folder's, in another case.
+fn Model.is_spelled_as_game(self, link: Str) -> Bool {
+  names = @game_folders() + @files_of("game").map(file => file.path)
+  nearest = (leading_to(link) + [link]).last_where(name => has_name(names, name)) else return true
+  names.has(nearest)
+}
+
+fn Goal.folders(self) -> List<Text> { @files.flat_map(file => leading_to(file.path)) }
+
+fn Model.begin(edit self, goal: Goal) {
+  @goal = goal
+  @for_links += goal.folders().filter(folder => not has_name(@game_folders(), folder))
+}
+
+// After a restore, every folder that's left is the game's.
+fn Model.forget_folders(edit self) {
+  wanted = @game_folders() + @goal.folders()
+  if @goal.order.is_empty() { @folders = wanted }
+  @for_links = @for_links.filter(folder => not @goal.order.is_empty() and has_name(wanted, folder))
 }
 
 // Checks a game whose switch has just finished.
 fn Model.finish(edit self) {
   @is_half_made = false
+  @forget_folders()
   expected = @expected(@goal) else panic("a goal that has a clash was deployed")
   expect in_any_case(visible_game()) == in_any_case(expected.map(file => @line_for(file)))
+
+  // The game's folders are all there as it spelled them, and links add only one of each name.
+  folders = visible_game().filter_map(line => line.strip_suffix("/").map(name => "{name}"))
+  for folder in @game_folders() { expect folders.has(folder) }
+  added = @goal.folders().filter(folder => not has_name(@game_folders(), folder))
+  expect in_any_case(folders) == in_any_case(@game_folders() + Set.of(in_any_case(added)).keys())
+
+  expect superseded_files() == @superseded.map(file => @line_for(file)).sorted()
   expect output_of("status game")
     == if @goal.order.is_empty() {
       "No mods are deployed.\n"
     } else {
       "Deployed: {@goal.order.join(" > ")}\n"
     }
+}
+
+fn superseded_files() -> List<Text> {
+  var files = List<Text>()
+  for line in tree("game").filter(line => not line.ends_with("/")) {
+    numbered = line.strip_prefix(".modlayer/superseded/") else continue
+    files.push(numbered.cut('/').1 else panic("a superseded file is outside the numbered folders"))
+  }
+
+  files.sorted()
 }
 
 fn saved_record() -> io.Stat? {
@@ -167,11 +250,11 @@ fn Model.kill_switch(edit self, arguments: Str, goal: Goal, operation: u8) {
     expect visible_game() == before
     if record is not none { return }
   } else {
-    @goal = goal
+    @begin(goal)
   }
 
   @is_half_made = output_of("status game").contains("is half made")
-  if not @is_half_made { @finish() }
+  if not @is_half_made { @finish() } else if record is none { @forget_folders() }
 }
 
 fn Model.recover(edit self) {
@@ -188,7 +271,7 @@ fn delete_link(pick: u8) {
 }
 
 // Replaces one of the game's files or links with a new file.
-fn Model.update(edit self, pick: u8, changes_case: Bool, contents: Str) {
+fn Model.replace(edit self, pick: u8, changes_case: Bool) {
   files = game_files()
   if files.is_empty() { return }
 
@@ -200,24 +283,51 @@ fn Model.update(edit self, pick: u8, changes_case: Bool, contents: Str) {
     replaced
   }
 
-  remove_from("game", replaced)
-  update(path, contents)
-
-  @files.retain(file => file.owner != "game" or not same(file.path, path))
-  @files.push(File { owner: "game", path, contents })
+  @update(path, replaced)
 }
 
-// The game's own files and their folders, spelled exactly.
-fn Model.original_game(self) -> List<Text> {
-  var lines = List<Text>()
-  for file in @files_of("game") {
-    lines.push("{file.path} = {file.contents}")
-    for at, byte in file.path.bytes {
-      if byte == '/' { lines.push_unique(file.path[..at + 1]) }
+// Puts a new file at `path`, as an updater would. It removes `replaced` and all else that's in the
+// way, and supersedes a stored original, which it can't see.
+fn Model.update(edit self, path: Str, replaced: Str) {
+  // If a file became a folder and then a file again between two switches, modlayer couldn't tell.
+  in_the_way = @files_of("game").filter(file => meet(file.path, path))
+  if in_the_way.any(file => @updates.has(file.contents) and not same(file.path, path)) { return }
+
+  visible = visible_game()
+  @superseded += in_the_way.filter(file => not visible.has(@line_for(file)))
+  @files.retain(file => not in_the_way.has(file))
+  @folders.retain(folder => not same(folder, path) and not is_above(path, folder))
+
+  for entry in reverse game_entries() {
+    is_removed = match entry.stat.kind {
+      :folder => same(entry.name, path)
+      :link => entry.name == replaced or leading_to(path).has(entry.name)
+      else => meet(entry.name, path)
     }
+
+    if is_removed { remove_from("game", entry.name) }
   }
 
-  lines.sorted()
+  // Every update has the same size, so that its size can't tell it from the last.
+  contents = "update {@updates.size.zero_pad(6)}"
+  @updates.push(contents)
+  @write(File { owner: "game", path, contents })
+}
+
+// Makes an empty folder, unless a file or a link is in the way, or one was made there for links.
+fn Model.add_empty_folder(edit self, path: Str) {
+  taken = game_files().map(entry => entry.name) + @files_of("game").map(file => file.path)
+  if taken.any(file => same(file, path) or is_above(file, path)) { return }
+  if has_name(@for_links, path) { return }
+
+  main_host().run_function(() => io.Folder.open_to_edit("game").make_folders(path))
+  @add_folders(leading_to(path) + [path])
+}
+
+// The game's own files and folders, spelled exactly.
+fn Model.original_game(self) -> List<Text> {
+  files = @files_of("game").map(file => @line_for(file))
+  (files + @game_folders().map(folder => "{folder}/")).sorted()
 }
 
 fn check_history(game: [Place], mods: [(ModName, Place)], history: [Event]) {
@@ -231,7 +341,7 @@ fn check_history(game: [Place], mods: [(ModName, Place)], history: [Event]) {
     for place in game { model.install("game", place.path) }
     for (mod, place) in mods { model.install(mod.name, place.path) }
 
-    for index, event in history {
+    for event in history {
       mods_before = tree("mods")
       match event {
         :deploy(enabled) =>
@@ -241,7 +351,9 @@ fn check_history(game: [Place], mods: [(ModName, Place)], history: [Event]) {
         :restore => model.switch("restore game", Goal {})
         :killed_restore(operation) => model.kill_switch("restore game", Goal {}, operation)
         :recover => model.recover()
-        :game_update(pick, changes_case) => model.update(pick, changes_case, "update {index}")
+        :game_update(pick, changes_case) => model.replace(pick, changes_case)
+        :new_game_file(place) => model.update(place.path, place.path)
+        :new_game_folder(place) => model.add_empty_folder(place.path)
         :deleted_link(pick) => delete_link(pick)
         :mod_change(mod, place) => model.change_mod(mod.name, place.path)
       }
@@ -278,7 +390,7 @@ fn any_mod(edit rng: random.Rng) -> ModName { ModName.all[rng.below(ModName.all.
 fn any_event(edit rng: random.Rng) -> Event {
   mods = List.filled_by(1 + rng.below(3), _ => any_mod(edit rng))
   (number, place) = (u8(rng.below(200)), any_place(edit rng))
-  match rng.below(14) {
+  match rng.below(17) {
     0..=3 => :deploy(mods)
     4 | 5 => :killed_deploy(mods, number)
     6 => :restore
@@ -286,6 +398,8 @@ fn any_event(edit rng: random.Rng) -> Event {
     8 | 9 => :recover
     10 | 11 => :game_update(number, rng.below(2) == 0)
     12 => :deleted_link(number)
+    13 | 14 => :new_game_file(place)
+    15 => :new_game_folder(place)
     else => :mod_change(mods[0], place)
   }
 }
