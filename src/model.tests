@@ -29,6 +29,7 @@ type Event =
   | restore
   | killed_restore(operation: u8)
   | recover
+  | report(List<ModName>)
   | game_update(pick: u8, changes_case: Bool)
   | new_game_file(Place)
   | new_game_folder(Place)
@@ -265,6 +266,41 @@ fn Model.recover(edit self) {
   expect tree("game") == before
 }
 
+// Compares the rows of the report. An example in main.tests checks their order and their spacing.
+fn Model.check_report(self, order: [Text]) {
+  before = tree("game")
+  lines = output_of("report game mods list").lines().map(line => line.words().list().join(" "))
+  expect lines.filter(line => not line.is_empty()).sorted() == @report_rows(order).sorted()
+  expect tree("game") == before
+}
+
+fn Model.report_rows(self, order: [Text]) -> List<Text> {
+  if order.is_empty() { return ["No mods are enabled."] }
+
+  var rows: List<Text> = ["Rank Mod Files Wins"], overrides = Map<Text, Int>()
+  for rank, mod in order {
+    var wins = 0
+    for file in @files_of(mod) {
+      suppliers = (order + ["game"]).filter(
+        owner => @files_of(owner).any(other => same(other.path, file.path))
+      )
+      if suppliers[0] != mod { continue }
+
+      wins += 1
+      shown = suppliers.map(owner => owner.replace("game", "(game)"))
+      for loser in shown[1..] { overrides.increment("{mod} {loser}") }
+      if shown.size > 1 { rows.push("{file.path} {shown.join(" > ")}") }
+    }
+
+    rows.push("{rank + 1} {mod} {@files_of(mod).size} {wins}")
+  }
+
+  if overrides.is_empty() { return rows + ["Nothing is overridden."] }
+  rows
+    + ["Winner Overrides Files", "Path Winner > overridden"]
+    + overrides.map((pair, count) => "{pair} {count}")
+}
+
 fn delete_link(pick: u8) {
   found = game_files().filter(entry => entry.stat.kind is :link)
   if not found.is_empty() { remove_from("game", found[Int(pick) % found.size].name) }
@@ -351,6 +387,7 @@ fn check_history(game: [Place], mods: [(ModName, Place)], history: [Event]) {
         :restore => model.switch("restore game", Goal {})
         :killed_restore(operation) => model.kill_switch("restore game", Goal {}, operation)
         :recover => model.recover()
+        :report(enabled) => model.check_report(write_list(enabled))
         :game_update(pick, changes_case) => model.replace(pick, changes_case)
         :new_game_file(place) => model.update(place.path, place.path)
         :new_game_folder(place) => model.add_empty_folder(place.path)
@@ -390,7 +427,7 @@ fn any_mod(edit rng: random.Rng) -> ModName { ModName.all[rng.below(ModName.all.
 fn any_event(edit rng: random.Rng) -> Event {
   mods = List.filled_by(1 + rng.below(3), _ => any_mod(edit rng))
   (number, place) = (u8(rng.below(200)), any_place(edit rng))
-  match rng.below(17) {
+  match rng.below(19) {
     0..=3 => :deploy(mods)
     4 | 5 => :killed_deploy(mods, number)
     6 => :restore
@@ -400,6 +437,7 @@ fn any_event(edit rng: random.Rng) -> Event {
     12 => :deleted_link(number)
     13 | 14 => :new_game_file(place)
     15 => :new_game_folder(place)
+    16 | 17 => :report(mods)
     else => :mod_change(mods[0], place)
   }
 }
