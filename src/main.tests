@@ -126,6 +126,34 @@ test "a refused switch changes nothing" with scenarios {
   })
 }
 
+test "a refusal names the files or the line at fault" with scenarios {
+  with_game(() => {
+    (path, contents, message) = each(
+      (
+        "game/GAME.EXE",
+        "",
+        `the game has both GAME.EXE and game.exe, so it's unclear which one a mod overrides`,
+      ),
+      (
+        "mods/Retro/GAME.exe",
+        "",
+        `the mod Retro has both GAME.exe and Game.exe, which differ only in case`,
+      ),
+      ("retro", "Retro\n-RETRO", "line 2 of the list: this mod is already in the list"),
+      (
+        "game/Data/.modlayer/record.json",
+        "",
+        `"Data/.modlayer" belongs to another deployment inside the game; restore that one first`,
+      ),
+    )
+    write_file("mods/Retro/Game.exe", "")
+    write_file(path, contents)
+    before = tree("game")
+    expect run_command("deploy game mods retro") == refusal(message)
+    expect tree("game") == before
+  })
+}
+
 test "an update's file is the new original, and the older one is kept" with scenarios {
   with_game(() => {
     _ = output_of("deploy game mods both")
@@ -263,6 +291,26 @@ test "an update that comes between a kill and the recovery is kept" with scenari
   })
 }
 
+test "a power cut can't lose an update, or the file that it superseded" with scenarios {
+  with_game(() => {
+    prepare_busy_switch()
+    operation = each(1..=max_operations)
+    was_cut = interrupt("deploy game mods sharp", operation, power_loss)
+    if operation == max_operations { expect not was_cut }
+    if not was_cut { return }
+
+    // If the cut left "game" with two names, this replaces only one of them.
+    was_stored = tree("game").has(".modlayer/originals/game.exe = game")
+    update("game.exe", "next")
+    _ = output_of("restore game")
+    expect visible_game()
+      == ["Data/", "Data/Sea.dds = game sea", "Data/Sky.dds = new sky", "game.exe = next"]
+    kept = tree("game/.modlayer/superseded")
+    expect kept.any(line => line.ends_with("game.exe = game")) == was_stored
+    expect kept.any(line => line.ends_with("Sky.dds = game sky"))
+  })
+}
+
 test "recovery can itself be interrupted, and needs no list" with scenarios {
   with_game(() => {
     prepare_busy_switch()
@@ -279,6 +327,21 @@ test "recovery can itself be interrupted, and needs no list" with scenarios {
     expect visible_game() == with_sharp
     expect output_of("recover game") == "There's no switch to finish.\n"
     expect_updated_game_restores()
+  })
+}
+
+test "a goal that an update has made impossible can still be abandoned" with scenarios {
+  with_game(() => {
+    prepare_busy_switch()
+    main_host().run_function(() => file_details.chmod("game/Music", 0o555))
+    expect run_command("deploy game mods sharp").exit_code == 1
+    main_host().run_function(() => file_details.chmod("game/Music", 0o755))
+
+    update("Data/Trees", "new trees")
+    expect run_command(each("recover game", "status game"))
+      == refusal(`"Data/Trees" is a file, but Sharp/data/Trees/oak.nif needs a folder there`)
+    _ = output_of("restore game")
+    expect visible_game() == (updated_game + ["Data/Trees = new trees"]).sorted()
   })
 }
 
