@@ -82,6 +82,16 @@ test "a missing or unsafe mod is refused" with scenarios {
   })
 }
 
+test "a mod's names can't send codes to the terminal" with scenarios {
+  with_game(() => {
+    name = "wipe\u{1b}[2J"
+    write_file("mods/Retro/{name}", "")
+    write_file("game/{name}", "")
+    output = output_of(each("report game mods retro", "preview game mods retro"))
+    expect output.contains("wipe") and not output.has(0x1b)
+  })
+}
+
 test "a wrong command line exits with 2" with scenarios {
   with_game(() => {
     expect run_command(each("", "report game", "dance")).exit_code == 2

@@ -32,6 +32,13 @@ test "each superseded version gets a place of its own" {
   expect io.read_text("game/.modlayer/superseded/1/sky") == "sky 1"
 }
 
+test "a file that superseded a whole folder can be stored in its place" {
+  game = game_with([("Data", "new"), (".modlayer/originals/Data/sky", "old")])
+  retired = apply(game, Plan { retire: ["Data/sky"], store: ["Data"] })
+  expect retired.map(file => game.read_text(file.kept_at)) == ["old"]
+  expect game.read_text(".modlayer/originals/Data") == "new"
+}
+
 test "even a wrong plan overwrites nothing" {
   game = game_with([("sky", "new"), (".modlayer/originals/sky", "old")])
   plan = each(
