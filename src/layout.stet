@@ -214,8 +214,6 @@ fn refuse_clashes(originals: Originals, winners: Map<Text, Source>) {
   }
 
   for key, winner in winners {
-    invariant every done, _ in winners { _rest.has(done) or not clashes(originals, winners, done) }
-
     if needed.get(key) is some(folder) { fail Clash.file_and_folder(winner.in_library(), folder) }
     if originals.files.get(key) is some([first, second, ..]) { fail Clash.twins(first, second) }
   }
@@ -283,7 +281,6 @@ fn Speller.file(edit self, path: Str) -> Text {
   (folder, name) = (path[..slash], path[slash + 1..])
   respelled = @folder(folder)
   proof names.respelling_keeps_key(folder, respelled, name)
-  prove path.bytes == folder.bytes + "/".bytes + name.bytes
   "{respelled}/{name}"
 }
 

@@ -33,6 +33,7 @@ pub proof fn respelling_keeps_key(folder: Str, respelled: Str, name: Str) {
     respelled.bytes + "/".bytes + name.bytes,
   )
 
+  // Each key is the folder's key, a slash and the name's key.
   key_splits_at_slash(folder, name)
   key_splits_at_slash(respelled, name)
 }

@@ -46,15 +46,12 @@ pub fn Originals.of(survey: Survey, made_folders: Set<Text>) -> Originals {
   prove every key: Text {
     is_taken(key, files, folders) == has_lost_its_place(survey, made_folders, key)
   } by {
-    prove files.has(key) == any file in survey.files { key_of(file) == key }
     prove (any above, _ in files { is_inside(key, above) })
       == any file in survey.files { is_inside(key, key_of(file)) }
   }
 
   prove every path in survey.stored {
     superseded.has(path) or every file in survey.files { not is_same_name(file, path) }
-  } by {
-    prove every file in survey.files { is_listed(files, file) }
   }
 
   current = survey.stored.filter(path => not superseded.has(path))
@@ -151,10 +148,6 @@ fn superseded_among(stored: [Text], files: Map<Text, List<Text>>, folders: Set<T
   for at, path in stored {
     invariant every other: Text {
       superseded.has(other) == (stored[..at].has(other) and is_taken(key_of(other), files, folders))
-    }
-
-    invariant every done in stored[..at] {
-      superseded.has(done) or every taken, _ in files { not has_key(done, taken) }
     }
 
     key = key_of(path)

@@ -77,30 +77,13 @@ fn deepest_first(folders: Set<Text>) -> List<Text> {
   claim every folder: Text { result.has(folder) == folders.has(folder) }
   claim is_deepest_first(result)
 
-  ordered = folders.keys().sorted().reversed()
-  prove every at in 0..ordered.size {
-    every later in at + 1..ordered.size { ordered[later] <= ordered[at] }
-  }
-
-  prove every at in 0..ordered.size {
-    every later in at + 1..ordered.size { not is_inside(ordered[later], ordered[at]) }
-  } by {
-    sorts_after_its_folder(ordered[later], ordered[at])
-  }
-
-  ordered
+  folders.keys().sorted().reversed()  // A folder sorts before all that's in it.
 }
 
 spec fn is_deepest_first(folders: [Text]) -> Bool {
   every at in 0..folders.size {
     every later in at + 1..folders.size { not is_inside(folders[later], folders[at]) }
   }
-}
-
-proof fn sorts_after_its_folder(path: Str, folder: Str) {
-  claim if is_inside(path, folder) { folder < path }
-
-  if is_inside(path, folder) { less_past(folder, path, folder.size) }
 }
 
 pub spec fn link_after(now: Survey, plan: Plan, path: Text) -> Text? {

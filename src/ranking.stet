@@ -52,11 +52,7 @@ pub spec fn are_by_key(winners: Map<Text, Source>) -> Bool {
 pub fn winners(mods: [Mod]) -> Map<Text, Source> {
   // A winner is the file of a mod that supplies the path, and no higher mod supplies it.
   claim every key, winner in result {
-    any rank in 0..mods.size {
-      winner.mod == mods[rank].name
-        and mods[rank].files.get(key) == winner.path
-        and every higher in 0..rank { not mods[higher].files.has(key) }
-    }
+    any rank in 0..mods.size { wins_at(mods, rank, key, winner) }
   }
 
   // No path that a mod supplies is left out.
@@ -67,15 +63,24 @@ pub fn winners(mods: [Mod]) -> Map<Text, Source> {
   claim are_by_key(result)
 
   var won = Map<Text, Source>()
-  for mod in mods {
-    invariant are_by_key(won)
-
+  for rank, mod in mods {
     for key, path in mod.files {
-      invariant are_by_key(won)
+      invariant every higher in 0..rank {
+        every done, _ in mods[higher].files { won.has(done) }
+      }
+
+      invariant every done, _ in mod.files { _rest.has(done) or won.has(done) }
 
       if not won.has(key) { won[key] = Source { mod: mod.name, path } }
     }
   }
 
   won
+}
+
+pub spec fn wins_at(mods: [Mod], rank: Int, key: Text, winner: Source) -> Bool {
+  0 <= rank < mods.size
+    and winner.mod == mods[rank].name
+    and mods[rank].files.get(key) == winner.path
+    and every higher in 0..rank { not mods[higher].files.has(key) }
 }
