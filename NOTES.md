@@ -18,7 +18,7 @@
 - A line of the list may start with `+`, which is needed if the mod's name starts with `+`, `-` or `#`. A mod may be listed only once, and a disabled one needn't be installed.
 - Case is compared by Unicode's simple folding, so `É` is `é`, but `ß` isn't `ss`.
 - A link takes the game's spelling. A new folder takes that of the highest mod that needs it, and keeps it while it exists. If the game has one folder in several cases, a mod's new files all go in one of them, and stay there.
-- A mod's empty folders aren't deployed. A folder that was made for links is removed with them, unless something else is in it.
+- A mod's empty folders aren't deployed. A folder that was made for links is removed with them, unless something else is in it. Until that switch has finished, an empty folder that the game makes under its name, in any case, is taken for modlayer's.
 - A deploy is refused, before it changes anything, if:
   - a name is a file in the game or one mod, and a folder in another. A game's link to a folder counts as a file;
   - a mod has two files that differ only in case, or overrides two such files of the game's;
