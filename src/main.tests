@@ -425,3 +425,17 @@ test "the status shows the mods, and what an update has undone" with scenarios {
     expect output_of("status game") == "No mods are deployed.\n"
   })
 }
+
+test "a link in a folder that's on another disk can be removed" with scenarios {
+  with_game(() => {
+    write_file("game/Dlc/map", "game map")
+    write_file("mods/Sharp/dlc/extra", "sharp extra")
+    main_host().edit_disk(disk => disk.mount("game/Dlc"))
+    original = tree("game")
+    _ = output_of("deploy game mods sharp")
+    expect visible_game().has("Dlc/extra -> sharp extra")
+
+    _ = output_of("restore game")
+    expect tree("game") == original
+  })
+}
