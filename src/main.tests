@@ -1,6 +1,7 @@
 // These tests run the real main on a simulated machine.
 import file_details
 import io
+import system
 import server/scenarios {
   CommandResult, check_concurrent, kill, main_host, power_loss, remove_file, run_command,
   write_file,
@@ -434,6 +435,54 @@ test "a link in a folder that's on another disk can be removed" with scenarios {
     original = tree("game")
     _ = output_of("deploy game mods sharp")
     expect visible_game().has("Dlc/extra -> sharp extra")
+
+    _ = output_of("restore game")
+    expect tree("game") == original
+  })
+}
+
+table GameFolder | path: Str {
+  data           | "game/Data"
+  dlc            | "game/Dlc"
+}
+
+type Quirk =
+  | mounted(GameFolder)
+  | read_only(GameFolder)
+  | no_links
+  | no_exclusive_renames
+  | ignores_case
+
+fn Quirk.impose(self) {
+  match self {
+    :mounted(folder) => main_host().edit_disk(disk => disk.mount(folder.path))
+    :read_only(folder) =>
+      main_host().run_function(() => file_details.chmod(system.any_path(folder.path), 0o555))
+    :no_links => main_host().edit_disk(disk => { disk.supports_links = false })
+    :no_exclusive_renames => main_host().edit_disk(disk => { disk.supports_new_renames = false })
+    :ignores_case => main_host().edit_disk(disk => { disk.ignores_case = true })
+  }
+}
+
+// Gives the game a folder that the mods add to, without overriding anything in it.
+fn add_dlc() {
+  write_file("game/Dlc/map", "game map")
+  for path in ["Sharp/dlc/extra", "Sharp/dlc/more", "Sharp/dlc/New/extra", "Retro/DLC/EXTRA"] {
+    write_file("mods/{path}", path)
+  }
+}
+
+type ListName = sharp | retro | both
+
+test "whatever a disk lets a deploy do, it lets a restore undo" (
+  quirks: List<Quirk>,
+  lists: List<ListName>,
+) with scenarios {
+  with_game(() => {
+    add_dlc()
+    for quirk in quirks { quirk.impose() }
+    original = tree("game")
+    for list in lists { _ = run_command("deploy game mods {list.name}") }
 
     _ = output_of("restore game")
     expect tree("game") == original
