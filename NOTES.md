@@ -30,4 +30,5 @@
 - A half-made switch needn't be recovered: a deploy or a restore goes on from wherever it stopped. A switch that was killed before it saved its goal has changed nothing, and recovery leaves the old mods.
 - If an update makes the saved goal clash with the game, `recover` and `status` fail and name the clash. A restore still works.
 - A switch, even a restore, needs a little free space, and the files that it displaces have to be on the same file system as the top of the game. Otherwise it stops with nothing lost.
+- A mod may add files on another file system. Such a link is renamed to `.modlayer-outgoing-N` before it's deleted. If an update replaces it at that instant, and the switch is then killed, the update's file keeps that name.
 - A command waits while another is switching the same game.

@@ -488,3 +488,28 @@ test "whatever a disk lets a deploy do, it lets a restore undo" (
     expect tree("game") == original
   })
 }
+
+test "a restore that removes links from another disk can be interrupted" with scenarios {
+  with_game(() => {
+    add_dlc()
+    Quirk.mounted(:dlc).impose()
+    original = tree("game")
+    _ = output_of("deploy game mods sharp")
+    if simulate(() => run_command("restore game").exit_code) != 0 { _ = output_of("restore game") }
+
+    power_loss()
+    expect tree("game") == original
+  })
+}
+
+test "an update on another disk in the middle of a switch is kept" with scenarios {
+  with_game(() => {
+    add_dlc()
+    Quirk.mounted(:dlc).impose()
+    _ = output_of("deploy game mods retro")
+    operation = each(1..=max_operations)
+    was_updated = interrupt("restore game", operation, () => update("Dlc/EXTRA", "new"))
+    if operation == max_operations { expect not was_updated }
+    if was_updated { expect tree("game/Dlc") == ["EXTRA = new", "map = game map"] }
+  })
+}

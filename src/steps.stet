@@ -4,7 +4,9 @@
 import io
 import system
 import unix { FileControl }
-import ./names { folders_above, originals_folder, outgoing_folder, parent_of, superseded_folder }
+import ./names {
+  folders_above, join, originals_folder, outgoing_folder, parent_of, superseded_folder,
+}
 import ./plan { Plan }
 import ./survey { files_below, is_our_link, link_mark }
 
@@ -13,13 +15,20 @@ pub data Retired { path: Text, kept_at: Text }
 
 data Move { from: Text, to: Text }
 
-// Nothing is deleted but an outgoing link of ours, or the store's name for a file that's also at
-// its own place in the game.
+// A link that can't be moved to the store gets this name, with a number, before it's deleted.
+const aside_name = ".modlayer-outgoing-"
+
+// Nothing is deleted but a link of ours that has been moved from its place, or the store's name for
+// a file that's also at its own place in the game.
 spec fn may_delete(removed: Str) -> Bool {
-  (last is_our_link(path: removed) returned true and removed.starts_with("{outgoing_folder}/"))
+  (last is_our_link(path: removed) returned true
+      and (removed.starts_with("{outgoing_folder}/") or is_aside(removed)))
     or (last is_same_file(held: removed, path: place) returned true
       and (removed == "{originals_folder}/{place}" or removed == "{outgoing_folder}/{place}"))
 }
+
+// Whether this name has just been made up, and so is none of the game's.
+spec fn is_aside(path: Str) -> Bool { last first_free returned aside and aside == path }
 
 spec fn is_in_store(path: Str) -> Bool { path.starts_with(".modlayer/") }
 
@@ -30,7 +39,8 @@ pub fn apply(game: io.Folder, plan: Plan) -> List<Retired> {
   claim before io.Folder.rename_new(_, from, to, _, _) {
     is_in_store(from)
       or (plan.store.has(from) and to == "{originals_folder}/{from}")
-      or (plan.unlink.has(from) and to == "{outgoing_folder}/{from}")
+      or (plan.unlink.has(from) and (to == "{outgoing_folder}/{from}" or is_aside(to)))
+      or (is_aside(from) and plan.unlink.has(to))
   }
 
   claim before io.Folder.remove_folder_if_empty(_, folder, _) {
@@ -68,9 +78,7 @@ pub fn apply(game: io.Folder, plan: Plan) -> List<Retired> {
 
 // Moves these paths out of one of the store's folders, to be kept with the superseded files.
 fn retire(game: io.Folder, folder: Str, paths: [Text]) -> List<Retired> {
-  var number = 1
-  while game.exists("{superseded_folder}/{number}") { number += 1 }
-
+  batch = first_free(game, "{superseded_folder}/")
   var retired = List<Retired>(), spare_names = List<Text>()
   for path in paths {
     // A power cut during a move can leave one file with both names, which is no update.
@@ -79,13 +87,20 @@ fn retire(game: io.Folder, folder: Str, paths: [Text]) -> List<Retired> {
       game.remove(held, durable: false)
       spare_names.push(held)
     } else {
-      retired.push(Retired { path, kept_at: "{superseded_folder}/{number}/{path}" })
+      retired.push(Retired { path, kept_at: "{batch}/{path}" })
     }
   }
 
   game.sync_all(parents_of(spare_names))
   move_all(game, retired.map(file => Move { from: "{folder}/{file.path}", to: file.kept_at }))
   retired
+}
+
+// Adds the lowest number that makes `prefix` a path with nothing at it.
+fn first_free(game: io.Folder, prefix: Str) -> Text {
+  var number = 1
+  while game.exists("{prefix}{number}") { number += 1 }
+  "{prefix}{number}"
 }
 
 fn is_same_file(game: io.Folder, held: Str, path: Str) -> Bool {
@@ -106,8 +121,34 @@ fn is_same_file(game: io.Folder, held: Str, path: Str) -> Bool {
 // An updater may replace a link at any moment, and Linux can't delete a name only if it's a link.
 // So each is first moved out of the updater's reach, and then looked at again.
 fn unlink(game: io.Folder, links: [Text]) -> List<Retired> {
-  move_all(game, links.map(path => Move { from: path, to: "{outgoing_folder}/{path}" }))
+  moves = links.map(path => Move { from: path, to: "{outgoing_folder}/{path}" })
+  make_destinations(game, moves)
+  for move in moves {
+    game.rename_new(
+      move.from,
+      move.to,
+      durable: false,
+    ) catch io.Error { reason: :cross_device, .. } {
+      unlink_in_own_folder(game, move.from)
+    }
+  }
+
+  sync_moves(game, moves)
   clear_outgoing(game)
+}
+
+// For a link that's on another file system than the store.
+fn unlink_in_own_folder(game: io.Folder, link: Str) {
+  // Looking first keeps an update's file from being left under the other name by a kill.
+  if not is_our_link(game, link) { return }
+
+  aside = first_free(game, join(parent_of(link), aside_name))
+  game.rename_new(link, aside, durable: false)
+  if is_our_link(game, aside) {
+    game.remove(aside, durable: false)
+  } else {
+    game.rename_new(aside, link, durable: false)
+  }
 }
 
 // Deletes the outgoing links, and gives anything else among them back to the game.
@@ -154,12 +195,18 @@ fn make_link(game: io.Folder, path: Str, target: Str) {
 }
 
 fn move_all(game: io.Folder, moves: [Move]) {
-  destinations = parents_of(moves.map(move => move.to))
-  make_folders(game, destinations)
+  make_destinations(game, moves)
   for move in moves { game.rename_new(move.from, move.to, durable: false) }
+  sync_moves(game, moves)
+}
 
-  // The new names are synced first, so that a power cut can't leave a file with neither name.
-  game.sync_all(destinations)
+fn make_destinations(game: io.Folder, moves: [Move]) {
+  make_folders(game, parents_of(moves.map(move => move.to)))
+}
+
+// The new names are synced first, so that a power cut can't leave a file with neither name.
+fn sync_moves(game: io.Folder, moves: [Move]) {
+  game.sync_all(parents_of(moves.map(move => move.to)))
   game.sync_all(parents_of(moves.map(move => move.from)))
 }
 
