@@ -3,7 +3,7 @@ import file_details
 import io
 import system
 import server/scenarios {
-  CommandResult, check_concurrent, kill, main_host, power_loss, remove_file, run_command,
+  CommandResult, check_concurrent, kill, main_host, power_loss, read_file, remove_file, run_command,
   write_file,
 }
 import ./machine { interrupt, output_of, tree, update, visible_game }
@@ -511,5 +511,31 @@ test "an update on another disk in the middle of a switch is kept" with scenario
     was_updated = interrupt("restore game", operation, () => update("Dlc/EXTRA", "new"))
     if operation == max_operations { expect not was_updated }
     if was_updated { expect tree("game/Dlc") == ["EXTRA = new", "map = game map"] }
+  })
+}
+
+// Players make such links for a game that's careless about case.
+test "a link that gives an original a name in another case is no update" with scenarios {
+  with_game(() => {
+    _ = output_of("deploy game mods sharp")
+    (alias, target) = each(("data", "Data"), ("Data/sky.dds", "Sky.dds"))
+    main_host().run_function(() => {
+      file_details.make_symlink_below(io.Folder.open_to_edit("game"), alias, target)
+    })
+
+    _ = output_of("restore game")
+    expect read_file("game/Data/Sky.dds") == "game sky"
+  })
+}
+
+test "a new folder beside a link, with its name in another case, is no update" with scenarios {
+  with_game(() => {
+    write_file("game/quest", "game quest")
+    write_file("mods/Sharp/quest", "sharp quest")
+    _ = output_of("deploy game mods sharp")
+    write_file("game/Quest/log", "played")
+
+    _ = output_of("restore game")
+    expect read_file("game/quest") == "game quest"
   })
 }
