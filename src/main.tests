@@ -539,3 +539,66 @@ test "a new folder beside a link, with its name in another case, is no update" w
     expect read_file("game/quest") == "game quest"
   })
 }
+
+type Addition = file | link | empty_folder | full_folder
+
+// Adds this at a path that's free.
+fn Addition.add_at(self, top: Path, path: Str) {
+  main_host().run_function(() => {
+    game = io.Folder.open_to_edit(top)
+    match self {
+      :file => game.save(path, "added")
+      :link => file_details.make_symlink_below(game, path, "elsewhere")
+      :empty_folder => game.make_folders(path)
+      :full_folder => {
+        game.make_folders(path)
+        game.save("{path}/file", "added")
+      }
+    }
+  })
+}
+
+// Each is an overridden file of the game's, or a folder above one, in another case.
+table Respelling | path: Str         | is_of_file: Bool {
+  top_file       | "Quest"           | true
+  deep_file      | "Data/Maps/WORLD" | true
+  top_folder     | "data"            | false
+  deep_folder    | "Data/maps"       | false
+}
+
+// The folder "unmodded" gets the same files as the game, and is never deployed to.
+test "while no link is replaced, a restore leaves what the game would be without mods" (
+  additions: Map<Respelling, Addition>,
+  killed_at: u8,
+) with scenarios {
+  scenarios.run(main, autostart: false, files: [("list", "Mod")], () => {
+    for top in ["game", "unmodded", "mods/Mod"] {
+      for path in ["quest", "Data/sky", "Data/Maps/world"] {
+        write_file("{top}/{path}", if top == "mods/Mod" { "mod" } else { path })
+      }
+    }
+
+    _ = output_of("deploy game mods list")
+    for name, addition in additions {
+      if name.is_of_file and addition is :file { continue }  // That would be an update.
+      addition.add_at("game", name.path)
+      addition.add_at("unmodded", name.path)
+    }
+
+    _ = interrupt("restore game", Int(killed_at) + 1, kill)
+    _ = output_of("restore game")
+    expect tree("game") == tree("unmodded")
+  })
+}
+
+test "on a disk that ignores case, anything of an original's name takes its place" with scenarios {
+  with_game(() => {
+    Quirk.ignores_case.impose()
+    _ = output_of("deploy game mods sharp")
+    main_host().run_function(() => io.Folder.open_to_edit("game").remove("Data/Sky.dds"))
+    each(Addition.all).add_at("game", "Data/SKY.DDS")
+
+    _ = output_of("restore game")
+    expect read_file("game/.modlayer/superseded/1/Data/Sky.dds") == "game sky"
+  })
+}
