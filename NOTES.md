@@ -26,7 +26,7 @@
   - the game's folder and the mods folder overlap.
 - Every command refuses a game with another `.modlayer` further down, or with a folder that it can't read. It also refuses one that has modlayer's links but no `.modlayer`. If that was deleted, make an empty one, and a restore then removes the links.
 - A link is modlayer's if its target starts with `/./././`, wherever in the game it has been moved. Any other link is an original.
-- An update also supersedes an original by adding its name in another case, by making it a folder, or by making a folder above it a file or a link.
+- An update also supersedes an original by adding a real file of its name in another case, by putting a folder or a link in its place, or by making a folder above it a file or a link. Anything else that only stands beside it or its folder, in another case, leaves it an original. A restore then puts it back, and a deploy that overrides it is refused as a clash.
 - A half-made switch needn't be recovered: a deploy or a restore goes on from wherever it stopped. A switch that was killed before it saved its goal has changed nothing, and recovery leaves the old mods.
 - If an update makes the saved goal clash with the game, `recover` and `status` fail and name the clash. A restore still works.
 - A switch, even a restore, needs a little free space, and the files that it displaces have to be on the same file system as the top of the game. Otherwise it stops with nothing lost.

@@ -1,8 +1,8 @@
 // All that a switch decides, from what's in the game's folder to the steps. The claims here are the
 // player's rules, in terms of just those two and the goal.
 import ./layout { Layout, are_links_for, is_home_of }
-import ./names { has_key, is_inside, is_same_name, key_of }
-import ./originals { Originals, has_lost_its_place, is_games_folder, is_listed }
+import ./names { has_key, is_inside, is_same_name }
+import ./originals { Originals, has_lost_its_place, has_no_update, is_games_folder, is_listed }
 import ./plan { Plan, link_after }
 import ./ranking { are_by_key }
 import ./record { Goal }
@@ -27,7 +27,7 @@ pub fn Course.of(survey: Survey, made_folders: Set<Text>, goal: Goal) -> Course 
   // A stored original is set aside just when an update has taken its place.
   claim if succeeds {
     every path in survey.stored {
-      result.plan.retire.has(path) == has_lost_its_place(survey, made_folders, key_of(path))
+      result.plan.retire.has(path) == has_lost_its_place(survey, made_folders, path)
     }
   }
 
@@ -42,7 +42,16 @@ pub fn Course.of(survey: Survey, made_folders: Set<Text>, goal: Goal) -> Course 
   // It goes to its own place, and never over or beside a newer file of that name.
   claim if succeeds {
     every path, home in result.plan.put_back {
-      is_home_of(home, path, survey) and every file in survey.files { not is_same_name(file, home) }
+      is_home_of(home, path, survey) and has_no_update(survey, path)
+    }
+  }
+
+  // A restore leaves no original's place empty, unless the game has a real file of that name.
+  claim if succeeds and goal.winners.is_empty() {
+    every path in survey.stored {
+      not survey.vacant.has(path) or result.plan.put_back.has(path) or any file in survey.files {
+        file == path or (is_same_name(file, path) and not survey.other_links.has(file))
+      }
     }
   }
 

@@ -118,8 +118,8 @@ fn Model.goal_of(self, order: [Text]) -> Goal {
   Goal { order: copy order, files: order.flat_map(owner => @files_of(owner)) }
 }
 
-// Returns the file that the game should read at each path, or none if one is both a file and a
-// folder.
+// Returns the file that the game should read at each path, or none if a mod would make one both a
+// file and a folder.
 fn Model.expected(self, goal: Goal) -> List<File>? {
   var seen = List<File>()
   for file in goal.files + @files_of("game") {
@@ -127,7 +127,9 @@ fn Model.expected(self, goal: Goal) -> List<File>? {
   }
 
   if goal.files.any(file => has_name(@game_folders(), file.path)) { return none }
-  if seen.any(a => seen.any(b => is_above(a.path, b.path))) { none } else { seen }
+  has_clash =
+    goal.files.any(a => seen.any(b => is_above(a.path, b.path) or is_above(b.path, a.path)))
+  if has_clash { none } else { seen }
 }
 
 // Recovery links a file even if its mod has lost it since.
@@ -329,9 +331,12 @@ fn Model.update(edit self, path: Str, replaced: Str) {
   in_the_way = @files_of("game").filter(file => meet(file.path, path))
   if in_the_way.any(file => @updates.has(file.contents) and not same(file.path, path)) { return }
 
+  // A new folder in another case can stand beside a stored original's link, and leaves it alone.
   visible = visible_game()
-  @superseded += in_the_way.filter(file => not visible.has(@line_for(file)))
-  @files.retain(file => not in_the_way.has(file))
+  stored = in_the_way.filter(file => not visible.has(@line_for(file)))
+  spared = stored.filter(file => is_above(file.path, path) and not leading_to(path).has(file.path))
+  @superseded += stored.filter(file => not spared.has(file))
+  @files.retain(file => spared.has(file) or not in_the_way.has(file))
   @folders.retain(folder => not same(folder, path) and not is_above(path, folder))
 
   for entry in reverse game_entries() {

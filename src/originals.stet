@@ -23,13 +23,11 @@ pub fn Originals.of(survey: Survey, made_folders: Set<Text>) -> Originals {
   // That happens just when an update has taken its place.
   claim every path: Text {
     result.superseded.has(path)
-      == (survey.stored.has(path) and has_lost_its_place(survey, made_folders, key_of(path)))
+      == (survey.stored.has(path) and has_lost_its_place(survey, made_folders, path))
   }
 
   // So an older file never stands in for an update's, in any case.
-  claim every path in survey.stored {
-    result.superseded.has(path) or every file in survey.files { not is_same_name(file, path) }
-  }
+  claim every path in survey.stored { result.superseded.has(path) or has_no_update(survey, path) }
 
   // A folder that we made is the game's only while something of the game's belongs in it.
   claim every folder: Text {
@@ -42,16 +40,17 @@ pub fn Originals.of(survey: Survey, made_folders: Set<Text>) -> Originals {
 
   var files = Map<Text, List<Text>>(), folders = games_folders(survey, made_folders)
   list_all(edit files, survey.files)
-  superseded = superseded_among(survey.stored, files, folders)
+  taken = taken_among(survey.stored, files, folders)
+  superseded = taken.difference(undisturbed(survey))
   prove every key: Text {
-    is_taken(key, files, folders) == has_lost_its_place(survey, made_folders, key)
+    is_taken(key, files, folders) == is_name_taken(survey, made_folders, key)
   } by {
     prove (any above, _ in files { is_inside(key, above) })
       == any file in survey.files { is_inside(key, key_of(file)) }
   }
 
   prove every path in survey.stored {
-    superseded.has(path) or every file in survey.files { not is_same_name(file, path) }
+    taken.has(path) or every file in survey.files { not is_same_name(file, path) }
   }
 
   current = survey.stored.filter(path => not superseded.has(path))
@@ -88,8 +87,25 @@ pub spec fn is_games_folder(survey: Survey, made_folders: Set<Text>, folder: Tex
   }
 }
 
+pub spec fn has_lost_its_place(survey: Survey, made_folders: Set<Text>, path: Text) -> Bool {
+  is_name_taken(survey, made_folders, key_of(path)) and not is_undisturbed(survey, path)
+}
+
+// Whether a stored file's own place is waiting for it, and no real file has its name.
+pub spec fn is_undisturbed(survey: Survey, path: Text) -> Bool {
+  survey.vacant.has(path) and has_no_update(survey, path)
+}
+
+// Whether the game has no file of this name, except for a symbolic link beside its vacant place.
+pub spec fn has_no_update(survey: Survey, path: Text) -> Bool {
+  every file in survey.files {
+    not is_same_name(file, path)
+      or (survey.vacant.has(path) and survey.other_links.has(file) and file != path)
+  }
+}
+
 // Whether the game now has something at this key, or a file where a folder above it was.
-pub spec fn has_lost_its_place(survey: Survey, made_folders: Set<Text>, key: Text) -> Bool {
+spec fn is_name_taken(survey: Survey, made_folders: Set<Text>, key: Text) -> Bool {
   (any file in survey.files { key_of(file) == key or is_inside(key, key_of(file)) })
     or any folder: Text {
       key_of(folder) == key and is_games_folder(survey, made_folders, folder)
@@ -130,7 +146,34 @@ fn games_folders(survey: Survey, made_folders: Set<Text>) -> Set<Text> {
   folders_of(survey.files).union(Set.of(own)).union(folders_of(own))
 }
 
-fn superseded_among(stored: [Text], files: Map<Text, List<Text>>, folders: Set<Text>) -> Set<Text> {
+fn undisturbed(survey: Survey) -> Set<Text> {
+  claim every path: Text { result.has(path) == is_undisturbed(survey, path) }
+
+  var real_keys = Set<Text>()
+  for at, file in survey.files {
+    invariant every key: Text {
+      real_keys.has(key) == any done in survey.files[..at] {
+        not survey.other_links.has(done) and has_key(done, key)
+      }
+    }
+
+    if not survey.other_links.has(file) { real_keys.add(key_of(file)) }
+  }
+
+  free = survey.vacant.difference(Set.of(survey.files)).keys()
+  var paths = Set<Text>()
+  for at, path in free {
+    invariant every other: Text {
+      paths.has(other) == (free[..at].has(other) and has_no_update(survey, other))
+    }
+
+    if not real_keys.has(key_of(path)) { paths.add(path) }
+  }
+
+  paths
+}
+
+fn taken_among(stored: [Text], files: Map<Text, List<Text>>, folders: Set<Text>) -> Set<Text> {
   claim every path: Text {
     result.has(path) == (stored.has(path) and is_taken(key_of(path), files, folders))
   }
@@ -144,19 +187,19 @@ fn superseded_among(stored: [Text], files: Map<Text, List<Text>>, folders: Set<T
     folder_keys.has(key) == any folder in folders { key_of(folder) == key }
   }
 
-  var superseded = Set<Text>()
+  var taken = Set<Text>()
   for at, path in stored {
     invariant every other: Text {
-      superseded.has(other) == (stored[..at].has(other) and is_taken(key_of(other), files, folders))
+      taken.has(other) == (stored[..at].has(other) and is_taken(key_of(other), files, folders))
     }
 
     key = key_of(path)
     if files.has(key) or folder_keys.has(key) or folders_above(key).any(above => files.has(above)) {
-      superseded.add(path)
+      taken.add(path)
     }
   }
 
-  superseded
+  taken
 }
 
 // A place is taken by a file or a folder of that name, or by a file where a folder above it was.

@@ -14,7 +14,12 @@ test "an original that's stored and put back is the same file" {
   before = game.stat("Data/sky")
   links = Map<Text, Text>.of_pairs([("Data/sky", "/mods/A/sky"), ("New/x", "/mods/A/x")])
   _ = apply(game, Plan { make_folders: ["New"], store: ["Data/sky"], link: links })
-  expect Survey.of(game) == Survey { links, folders: Set.of(["Data", "New"]), stored: ["Data/sky"] }
+  expect Survey.of(game) == Survey {
+    links,
+    folders: Set.of(["Data", "New"]),
+    stored: ["Data/sky"],
+    vacant: Set.of(["Data/sky"]),
+  }
 
   put_back = Map<Text, Text>.of_pairs([("Data/sky", "Data/sky")])
   _ = apply(game, Plan { unlink: links.keys(), remove_folders: ["New"], put_back })

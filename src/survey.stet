@@ -3,7 +3,7 @@
 import file_details
 import io
 import system
-import ./names { last_name_of, originals_folder, store }
+import ./names { last_name_of, originals_folder, parent_of, store }
 
 // Every link of ours has this before its absolute target. It doesn't change where the link leads,
 // but tells it from the game's own links, and from one that the player made to the same file.
@@ -13,8 +13,10 @@ pub const link_mark = "/././."
 pub data Survey {
   links: Map<Text, Text> = Map(),  // our links, each with the absolute path of a mod's file
   files: List<Text> = [],          // all else that isn't a folder, even a link of the game's
+  other_links: Set<Text> = Set(),  // those of `files` that are symbolic links
   folders: Set<Text> = Set(),
-  stored: List<Text> = [],  // the displaced originals
+  stored: List<Text> = [],    // the displaced originals
+  vacant: Set<Text> = Set(),  // those whose folder is there, with at most our link in their place
 }
 
 // Two deployments that overlapped would each take the other's links for their own.
@@ -46,10 +48,19 @@ pub fn Survey.of(game: io.Folder) -> Survey {
       survey.links[path] = target
     } else {
       survey.files.push(path)
+      if entry.stat.kind is :link { survey.other_links.add(path) }
     }
   }
 
+  survey.vacant = Set.of(survey.stored.filter(path => survey.is_vacant(game, path)))
   survey
+}
+
+fn Survey.is_vacant(self, game: io.Folder, path: Str) -> Bool {
+  if @links.has(path) { return true }
+
+  // Only the disk knows whether a name in another case is in the way.
+  (not path.has('/') or @folders.has(parent_of(path))) and not game.exists(path)
 }
 
 pub fn is_our_link(game: io.Folder, path: Str) -> Bool {

@@ -21,8 +21,10 @@ test "only a link with the mark is ours" {
   expect Survey.of(game) == Survey {
     links: Map.of_pairs([("ours", "/mods/A/x")]),
     files: ["Data/a", "by_hand", "odd"],
+    other_links: Set.of(["by_hand", "odd"]),
     folders: Set.of(["Data"]),
     stored: ["ours"],
+    vacant: Set.of(["ours"]),
   }
 }
 
