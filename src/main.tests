@@ -602,3 +602,12 @@ test "on a disk that ignores case, anything of an original's name takes its plac
     expect read_file("game/.modlayer/superseded/1/Data/Sky.dds") == "game sky"
   })
 }
+
+test "a file manager's file in the store doesn't leave a restore half made" with scenarios {
+  with_game(() => {
+    _ = output_of("deploy game mods both")
+    write_file("game/.modlayer/.directory", "[Dolphin]")
+    _ = output_of("restore game")
+    expect output_of("status game") == "No mods are deployed.\n"
+  })
+}
