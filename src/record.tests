@@ -1,0 +1,33 @@
+import system { FakeDisk }
+
+with Fs, Disk, FileInfo, FileControl = FakeDisk.new()
+
+fn game_with_store(files: [Str]) -> io.Folder {
+  io.make_folders("game/.modlayer")
+  for path in files { Fs.files["game/.modlayer/{path}"] = [] }
+  io.Folder.open_to_edit("game")
+}
+
+table Leftover | path: Str {
+  superseded   | "superseded/1/sky"
+  draft        | ".partial-tree-of-record"
+  hidden_file  | ".directory"
+  old_record   | "record.json.bak"
+  backup       | "originals (copy)/sky"
+}
+
+test "whatever is left in the store, a forgotten record has nothing to finish" (
+  leftovers: List<Leftover>,
+) {
+  game = game_with_store(leftovers.map(leftover => leftover.path))
+  forget(game)
+  expect Record.load(game) == Record {}
+}
+
+test "a store that's empty or in use, but has no record, has a restore to finish" {
+  in_use: List<Str> = [
+    each("originals/sky", "outgoing/sky", Leftover.draft.path),
+    "superseded/1/sky",
+  ]
+  expect Record.load(game_with_store(each(in_use, []))) == Record { is_finished: false }
+}
