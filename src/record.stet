@@ -2,7 +2,7 @@
 import file_trees
 import io
 import json { Json }
-import ./names { join, store, superseded_folder }
+import ./names { join, originals_folder, outgoing_folder, store }
 import ./ranking { Source }
 
 const record_file = ".modlayer/record.json"
@@ -34,14 +34,21 @@ pub fn Record.load(game: io.Folder) -> Record {
   saved = game.read(record_file) catch io.Error { reason: :missing, .. } {
     // A store has no record just before a first switch, at the very end of a restore, or because a
     // damaged one was deleted. In each case, what's left to do is a restore.
-    return Record { is_finished: not game.exists(store) or has_only_superseded(game) }
+    return Record { is_finished: not has_leftovers(game) }
   }
 
   json.decode_saved<Record>(saved) catch cause { fail Damaged { cause } }
 }
 
-fn has_only_superseded(game: io.Folder) -> Bool {
-  game.list_names(store).map(name => join(store, name)) == [superseded_folder]
+// Whether a restore would clear away the store, or anything in it.
+fn has_leftovers(game: io.Folder) -> Bool {
+  if not game.exists(store) { return false }
+
+  listed = game.list_names(store)
+  listed.is_empty() or listed.any(name => {
+    path = join(store, name)
+    path == originals_folder or path == outgoing_folder or file_trees.is_unfinished(name)
+  })
 }
 
 pub fn Record.save(self, game: io.Folder) {
