@@ -154,7 +154,7 @@ test "a refusal names the files or the line at fault" with scenarios {
       (
         "game/Data/.modlayer/record.json",
         "",
-        `"Data/.modlayer" belongs to another deployment inside the game; restore that one first`,
+        `"Data/.modlayer" is another deployment's; restore that one, and if this remains, move it out`,
       ),
     )
     write_file("mods/Retro/Game.exe", "")

@@ -26,7 +26,7 @@ pub Overlap is Shown {
   fn text(self) -> LogLine {
     match self {
       :inner_store(path) =>
-        "{path} belongs to another deployment inside the game; restore that one first"
+        "{path} is another deployment's; restore that one, and if this remains, move it out"
       :link_without_store(path) =>
         "{path} is a mod's link, but there's no .modlayer here; is the game a folder above this?"
     }
