@@ -31,3 +31,25 @@ test "a store that's empty or in use, but has no record, has a restore to finish
   ]
   expect Record.load(game_with_store(each(in_use, []))) == Record { is_finished: false }
 }
+
+test "a record reads back as it was saved" (saved: Record) {
+  game = io.Folder.open_or_create("game")
+  saved.save(game)
+  loaded = Record.load(game)
+  expect loaded == saved
+
+  // The order decides how a new folder is spelled.
+  expect loaded.goal.winners.keys() == saved.goal.winners.keys()
+}
+
+test "a record that an earlier build saved can be read" {
+  game = game_with_store([])
+  goal = `{"library":"/mods","mods":["A"],"winners":{"maps/sky":{"mod":"A","path":"Maps/Sky"}}}`
+  game.save(record_file, `{"goal":` + goal + `,"made_folders":["maps"],"is_finished":false}`)
+  winners = Map<Text, Source>.of_pairs([("maps/sky", Source { mod: "A", path: "Maps/Sky" })])
+  expect Record.load(game) == Record {
+    goal: Goal { library: "/mods", mods: ["A"], winners },
+    made_folders: Set.of(["maps"]),
+    is_finished: false,
+  }
+}
