@@ -27,7 +27,7 @@ spec fn may_delete(removed: Str) -> Bool {
       and (removed == "{originals_folder}/{place}" or removed == "{outgoing_folder}/{place}"))
 }
 
-// Whether this name has just been made up, and so is none of the game's.
+// Whether this is the spare name that was just chosen.
 spec fn is_aside(path: Str) -> Bool { last first_free returned aside and aside == path }
 
 spec fn is_in_store(path: Str) -> Bool { path.starts_with(".modlayer/") }

@@ -114,3 +114,12 @@ test "an older file is kept, even if its place now leads back to it through a li
   file_details.make_symlink_below(game, "Data", "{folder}/Data")
   expect kept_after_retiring(game, folder, "Data/sky") == ["old"]
 }
+
+test "a link on another disk is deleted under a name that's free" {
+  taken = "Dlc/{aside_name}1"
+  game = game_with([(taken, "kept")])
+  Fs.mount("game/Dlc")
+  make_link(game, "Dlc/extra", "/mods/A/extra")
+  _ = apply(game, Plan { unlink: ["Dlc/extra"] })
+  expect Survey.of(game) == Survey { files: [taken], folders: Set.of(["Dlc"]) }
+}
