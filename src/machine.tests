@@ -3,7 +3,7 @@ import file_details
 import io
 import sim
 import system
-import server/scenarios { main_host, run_command }
+import server/scenarios { CommandResult, main_host, run_command }
 
 // Runs a command that has to succeed.
 pub fn output_of(arguments: Str) -> Text {
@@ -44,6 +44,28 @@ pub fn update(path: Str, contents: Str) {
     game.remove(path)
     game.save(path, contents)
   })
+}
+
+// Moves a folder, and leaves a symbolic link to `target` at `link`.
+pub fn move_and_link(folder: Str, to: Str, link: Str, target: Str) {
+  main_host().run_function(() => {
+    io.rename_new(system.any_path(folder), system.any_path(to))
+    file_details.make_symlink(system.any_path(target), system.any_path(link))
+  })
+}
+
+// Deletes that link, and puts the folder back.
+pub fn move_back(folder: Str, from: Str, link: Str) {
+  main_host().run_function(() => {
+    io.remove(system.any_path(link))
+    io.rename_new(system.any_path(from), system.any_path(folder))
+  })
+}
+
+// What a command says of a link that's in a folder's place.
+pub fn moved_refusal(link: Str) -> CommandResult {
+  reason = "is a link in place of a folder that has mods in it; put the folder back in its place"
+  CommandResult { exit_code: 1, stderr: "modlayer: \"{link}\" {reason}\n" }
 }
 
 // Runs a command, and calls `meanwhile` just before its nth file operation. Returns false if it

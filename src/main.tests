@@ -6,7 +6,9 @@ import server/scenarios {
   CommandResult, check_concurrent, kill, main_host, power_loss, read_file, remove_file, run_command,
   write_file,
 }
-import ./machine { interrupt, output_of, tree, update, visible_game }
+import ./machine {
+  interrupt, move_and_link, move_back, moved_refusal, output_of, tree, update, visible_game,
+}
 
 fn with_game(scene: fn()) {
   scenarios.run(
@@ -609,5 +611,33 @@ test "a file manager's file in the store doesn't leave a restore half made" with
     write_file("game/.modlayer/.directory", "[Dolphin]")
     _ = output_of("restore game")
     expect output_of("status game") == "No mods are deployed.\n"
+  })
+}
+
+const surveying_commands: List<Text> = [
+  "restore game",
+  "deploy game mods retro",
+  "status game",
+  "preview game mods retro",
+  "report game mods both",
+]
+
+test "a folder that's moved and linked back is refused until it's in its place" with scenarios {
+  with_game(() => {
+    write_file("mods/Sharp/Extra/deep/a.txt", "sharp a")
+    original = tree("game")
+    _ = output_of("deploy game mods both")
+
+    // The second displaced no original.
+    (folder, to) = (each("Data", "Extra/deep"), each("elsewhere", "game/Data2"))
+    move_and_link("game/{folder}", to, "game/{folder}", "/here/{to}")
+    before = tree(".")
+    for command in surveying_commands { expect run_command(command) == moved_refusal(folder) }
+    expect output_of("recover game") == "There's no switch to finish.\n"
+    expect tree(".") == before
+
+    move_back("game/{folder}", to, "game/{folder}")
+    _ = output_of("restore game")
+    expect tree("game") == original
   })
 }
