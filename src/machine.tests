@@ -62,6 +62,14 @@ pub fn move_back(folder: Str, from: Str, link: Str) {
   })
 }
 
+// Whether the disk has a link in this folder of the game's, or an original that was stored from it.
+pub fn holds_mods(folder: Str) -> Bool {
+  tree("game").any(line => {
+    (line.starts_with("{folder}/") and line.contains(" -> "))
+      or (line.starts_with(".modlayer/originals/{folder}/") and not line.ends_with("/"))
+  })
+}
+
 // What a command says of a link that's in a folder's place.
 pub fn moved_refusal(link: Str) -> CommandResult {
   reason = "is a link in place of a folder that has mods in it; put the folder back in its place"

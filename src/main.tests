@@ -7,8 +7,10 @@ import server/scenarios {
   write_file,
 }
 import ./machine {
-  interrupt, move_and_link, move_back, moved_refusal, output_of, tree, update, visible_game,
+  holds_mods, interrupt, move_and_link, move_back, moved_refusal, output_of, tree, update,
+  visible_game,
 }
+import ./names
 
 fn with_game(scene: fn()) {
   scenarios.run(
@@ -637,6 +639,66 @@ test "a folder that's moved and linked back is refused until it's in its place" 
     expect tree(".") == before
 
     move_back("game/{folder}", to, "game/{folder}")
+    _ = output_of("restore game")
+    expect tree("game") == original
+  })
+}
+
+table MovedFolder | path: Str {
+  overridden      | "Data"
+  made            | "Data/Trees"
+  added_to        | "Dlc"
+  made_in_added   | "Dlc/New"
+  untouched       | "Saves"
+}
+
+table LinkTarget | path: Str {
+  the_folder     | "/here/elsewhere"
+  nothing        | "nothing"
+  a_file         | "/here/both"
+  a_mod          | "/here/mods/Retro"
+}
+
+table Switching | arguments: Str {
+  restore       | "restore game"
+  retro         | "deploy game mods retro"
+  both          | "deploy game mods both"
+}
+
+test "whenever a folder is moved and linked back, the original game can still be had" (
+  killed: Switching,
+  killed_at: u8,
+  folder: MovedFolder,
+  target: LinkTarget,
+  changes_case: Bool,
+) with scenarios {
+  with_game(() => {
+    add_dlc()
+    write_file("game/Saves/1", "saved")
+    original = tree("game")
+    _ = output_of("deploy game mods sharp")
+    _ = interrupt(killed.arguments, Int(killed_at) + 1, kill)
+    if not visible_game().has("{folder.path}/") { return }
+
+    has_mods = holds_mods(folder.path)
+    is_half_made = output_of("status game").contains("is half made")
+    (parent, name) = (names.parent_of(folder.path), names.last_name_of(folder.path))
+    link = if changes_case { names.join(parent, name.upper_ascii()) } else { "{folder.path}" }
+    move_and_link("game/{folder.path}", "elsewhere", "game/{link}", target.path)
+
+    before = tree(".")
+    for command in if is_half_made {
+      surveying_commands + ["recover game"]
+    } else {
+      surveying_commands
+    } {
+      outcome = run_command(command)
+      if has_mods { expect outcome == moved_refusal(link) }
+      if folder is :untouched { expect outcome.exit_code == 0 }
+    }
+
+    if has_mods { expect tree(".") == before }
+    move_back("game/{folder.path}", "elsewhere", "game/{link}")
     _ = output_of("restore game")
     expect tree("game") == original
   })

@@ -4,7 +4,9 @@ import file_details
 import io
 import random
 import server/scenarios { kill, main_host, run_command, write_file }
-import ./machine { interrupt, output_of, tree, visible_game }
+import ./machine {
+  holds_mods, interrupt, move_and_link, move_back, moved_refusal, output_of, tree, visible_game,
+}
 import ./main
 
 // These few paths often meet: in another case, or as a file and a folder.
@@ -34,6 +36,7 @@ type Event =
   | new_game_file(Place)
   | new_game_folder(Place)
   | deleted_link(pick: u8)
+  | moved_folder(pick: u8)
   | mod_change(ModName, Place)
 
 // `owner` is a mod's name, or "game".
@@ -308,6 +311,19 @@ fn delete_link(pick: u8) {
   if not found.is_empty() { remove_from("game", found[Int(pick) % found.size].name) }
 }
 
+// Moves a folder that has mods in it, links it back, tries a restore, and puts the folder back.
+fn move_folder(pick: u8) {
+  found = game_entries().filter(entry => entry.stat.kind is :folder and holds_mods(entry.name))
+  if found.is_empty() { return }
+
+  folder = found[Int(pick) % found.size].name
+  before = tree("game")
+  move_and_link("game/{folder}", "elsewhere", "game/{folder}", "/here/elsewhere")
+  expect run_command("restore game") == moved_refusal(folder)
+  move_back("game/{folder}", "elsewhere", "game/{folder}")
+  expect tree("game") == before
+}
+
 // Replaces one of the game's files or links with a new file.
 fn Model.replace(edit self, pick: u8, changes_case: Bool) {
   files = game_files()
@@ -397,6 +413,7 @@ fn check_history(game: [Place], mods: [(ModName, Place)], history: [Event]) {
         :new_game_file(place) => model.update(place.path, place.path)
         :new_game_folder(place) => model.add_empty_folder(place.path)
         :deleted_link(pick) => delete_link(pick)
+        :moved_folder(pick) => move_folder(pick)
         :mod_change(mod, place) => model.change_mod(mod.name, place.path)
       }
 
@@ -432,7 +449,7 @@ fn any_mod(edit rng: random.Rng) -> ModName { ModName.all[rng.below(ModName.all.
 fn any_event(edit rng: random.Rng) -> Event {
   mods = List.filled_by(1 + rng.below(3), _ => any_mod(edit rng))
   (number, place) = (u8(rng.below(200)), any_place(edit rng))
-  match rng.below(19) {
+  match rng.below(20) {
     0..=3 => :deploy(mods)
     4 | 5 => :killed_deploy(mods, number)
     6 => :restore
@@ -443,6 +460,7 @@ fn any_event(edit rng: random.Rng) -> Event {
     13 | 14 => :new_game_file(place)
     15 => :new_game_folder(place)
     16 | 17 => :report(mods)
+    18 => :moved_folder(number)
     else => :mod_change(mods[0], place)
   }
 }
