@@ -6,7 +6,6 @@
 - **What if a link is deleted, and nothing takes its place?** An update that drops a file looks like a player who deleted a link. The stored original is still put back.
 - **What if an updater writes through a link, and doesn't replace it?** Then it changes the mod's file, which modlayer can't prevent or notice. The spec only speaks of links that are replaced.
 - **Should a restore go ahead on a full disk, or past a folder that it can't read?** The spec says "always". It stops with nothing lost, and works once that's mended. Going ahead would mean no saved goal, or links that it can't see.
-- **What if a deployed folder is moved out of the game, and a link to it is left?** That looks like an update. A restore supersedes the folder's originals, and can't see the mods' links in it, so the game still reads them. It could refuse instead, but would then refuse after a real update too.
 - **What if an update renames a link, or its folder?** The link is removed, and the original goes back to its old path. It could follow the link instead, but an updater's backup looks the same.
 - **Is a real file `SKY`, beside an untouched link `Sky`, an update?** It is, since they're the same name, so only `SKY` is left after a restore. The alternative is to keep both, and refuse to override them.
 - **Is the game's new, empty `Saves/` the same folder as a `saves/` that was made for links?** It is, so it's removed. To keep it, the record would need each folder's spelling.
@@ -19,6 +18,7 @@
 4. Wherever a switch is killed, I can finish it, or go back to the original game.
 5. A switch changes only the links that need changing.
 6. My mods are never changed.
+7. A folder that I move and link back never costs an original its place.
 
 ## Other rules
 - A line of the list may start with `+`, which is needed if the mod's name starts with `+`, `-` or `#`. A mod may be listed only once, and a disabled one needn't be installed.
@@ -31,9 +31,11 @@
   - a mod is a symbolic link, or holds one, a pipe, a device, or anything named `.modlayer`;
   - the game's folder and the mods folder overlap.
 - Every command refuses a game with another `.modlayer` further down, or with a folder that it can't read. It also refuses one that has modlayer's links but no `.modlayer`. If that was deleted, make an empty one, and a restore then removes the links.
+- A link in place of a folder with mods in it is refused wherever it leads, and whoever made it. If the folder is gone, so is a link of its name in another case. Of several such links, one is named. A `recover` with nothing to finish doesn't look.
+- While a switch is half made, the folders of both the old mods and the new count as having mods in them. A link of modlayer's is then refused only above a stored original, since one mod's file may be replacing another's folder.
 - If the record is lost, a restore still puts back every file, but the folders that were made for links stay, empty.
 - A link is modlayer's if its target starts with `/./././`, wherever in the game it has been moved. Any other link is an original.
-- An update also supersedes an original by adding a real file of its name in another case, by putting a folder or a link in its place, or by making a folder above it a file or a link. Anything else that only stands beside it or its folder, in another case, leaves it an original. A restore then puts it back, and a deploy that overrides it is refused as a clash.
+- An update also supersedes an original by adding a real file of its name in another case, by putting a folder or a link in its place, or by making a folder above it a real file. Anything else that only stands beside it or its folder, in another case, leaves it an original. A restore then puts it back, and a deploy that overrides it is refused as a clash.
 - A half-made switch needn't be recovered: a deploy or a restore goes on from wherever it stopped. A switch that was killed before it saved its goal has changed nothing, and recovery leaves the old mods.
 - If an update makes the saved goal clash with the game, `recover` and `status` fail and name the clash. A restore still works.
 - A switch, even a restore, needs a little free space, and the files that it displaces have to be on the same file system as the top of the game. Otherwise it stops with nothing lost.

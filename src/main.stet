@@ -5,12 +5,12 @@ import unix
 import ./library
 import ./messages
 import ./mod_list
+import ./moved { checked_survey }
 import ./originals { Originals }
 import ./ranking { Mod }
 import ./record { Goal, Record }
 import ./report
 import ./steps
-import ./survey { Survey }
 import ./switch { switch_to }
 
 // The record is the only file that's ever written or replaced. steps.stet says what may be deleted.
@@ -108,7 +108,10 @@ fn run(command: Command) -> Text {
       messages.plan_text(switch.preview(game, saved, selection.goal()))
     })
     :report(selection) => inspect(selection.game.path(), (game, saved) => {
-      report.overrides(selection.read_mods(), Originals.of(Survey.of(game), saved.made_folders))
+      report.overrides(
+        selection.read_mods(),
+        Originals.of(checked_survey(game, saved), saved.made_folders),
+      )
     })
   }
 }

@@ -2,6 +2,7 @@
 import file_details
 import io
 import system
+import unix { FileControl }
 import server/scenarios {
   CommandResult, check_concurrent, kill, main_host, power_loss, read_file, remove_file, run_command,
   write_file,
@@ -701,5 +702,80 @@ test "whenever a folder is moved and linked back, the original game can still be
     move_back("game/{folder.path}", "elsewhere", "game/{link}")
     _ = output_of("restore game")
     expect tree("game") == original
+  })
+}
+
+test "even a link with modlayer's mark can't stand in for a folder" with scenarios {
+  with_game(() => {
+    _ = output_of("deploy game mods both")
+    folder = each("Data", "Data/Trees")
+    move_and_link("game/{folder}", "elsewhere", "game/{folder}", "elsewhere")
+    main_host().run_function(() => {
+      game = io.Folder.open_to_edit("game")
+      game.remove(folder)
+      game.with_parent(folder, (parent, name) => {
+        expect FileControl.any_link_in("/./././here/elsewhere", parent.handle, name) is :done
+      })
+    })
+
+    expect run_command("restore game") == moved_refusal(folder)
+  })
+}
+
+test "of two folders that differ in case, only the one with mods has to stay" with scenarios {
+  with_game(() => {
+    add_dlc()
+    write_file("game/DLC/other", "game other")
+    _ = output_of("deploy game mods retro")
+    folder = each("Dlc", "DLC")
+    has_mods = holds_mods(folder)
+    move_and_link("game/{folder}", "elsewhere", "game/{folder}", "/here/elsewhere")
+    outcome = run_command("restore game")
+    if has_mods { expect outcome == moved_refusal(folder) } else { expect outcome.exit_code == 0 }
+  })
+}
+
+test "a link beside a folder that a switch removes doesn't hinder its recovery" with scenarios {
+  with_game(() => {
+    _ = output_of("deploy game mods sharp")
+    Addition.link.add_at("game", "Data/TREES")
+    operation = each(1..=max_operations)
+    was_killed = interrupt("restore game", operation, kill)
+    if operation == max_operations { expect not was_killed }
+
+    _ = output_of("restore game")
+    expect tree("game/Data") == ["Sea.dds = game sea", "Sky.dds = game sky", "TREES -> (nothing)"]
+  })
+}
+
+test "an update's file that a killed switch was holding waits for its folder" with scenarios {
+  with_game(() => {
+    write_file("game/.modlayer/outgoing/Data/Sun.dds", "new sun")
+    move_and_link("game/Data", "elsewhere", "game/Data", "/here/elsewhere")
+    expect run_command(each("recover game", "restore game")) == moved_refusal("Data")
+
+    move_back("game/Data", "elsewhere", "game/Data")
+    _ = output_of("recover game")
+    expect read_file("game/Data/Sun.dds") == "new sun"
+  })
+}
+
+// An earlier build's record of Sharp's deploy.
+const earlier_record = `{"goal":{"library":"/here/mods","mods":["Sharp"],"winners":{`
+  + `"data/sky.dds":{"mod":"Sharp","path":"data/sky.DDS"},`
+  + `"data/trees/oak.nif":{"mod":"Sharp","path":"data/Trees/oak.nif"}}},`
+  + `"made_folders":["data/trees"],"is_finished":true}`
+
+test "a moved folder is noticed in a game that an earlier build deployed" with scenarios {
+  with_game(() => {
+    _ = output_of("deploy game mods sharp")
+    restoring = `{"goal":{},"made_folders":["data/trees"],"is_finished":false}`
+    write_file("game/.modlayer/record.json", each(earlier_record, restoring))
+    move_and_link("game/Data/Trees", "elsewhere", "game/Data/Trees", "/here/elsewhere")
+    expect run_command("restore game") == moved_refusal("Data/Trees")
+
+    move_back("game/Data/Trees", "elsewhere", "game/Data/Trees")
+    Addition.link.add_at("game", "Data/TREES")
+    _ = output_of("restore game")
   })
 }

@@ -2,7 +2,7 @@
 import file_trees
 import io
 import json { Json }
-import ./names { join, originals_folder, outgoing_folder, store }
+import ./names { folders_of, join, key_of, originals_folder, outgoing_folder, store }
 import ./ranking { Source }
 
 const record_file = ".modlayer/record.json"
@@ -18,9 +18,25 @@ pub data Record {
   goal: Goal = Goal {},
   made_folders: Set<Text> = Set(),  // their keys
   is_finished: Bool = true,
+  // The folders that may have our links below them, spelled as on the disk. Older builds saved
+  // none.
+  link_folders: Set<Text>? = none,
 }
 
 pub Record is Json { is_saved = true }
+
+pub fn Record.has_links_in(self, folder: Text) -> Bool {
+  @link_folders is some(folders) and folders.has(folder)
+}
+
+// The keys of those folders. In an older build's record, they're the ones that the goal needs, and
+// for the goal that a half-made switch was leaving, the ones that were made.
+pub fn Record.link_folder_keys(self) -> Set<Text> {
+  if @link_folders is some(folders) { return Set.of(folders.map(key_of)) }
+
+  needed = folders_of(@goal.winners.keys())
+  if @is_finished { needed } else { needed.union(@made_folders) }
+}
 
 pub data Damaged { cause: json.Error }
 

@@ -3,7 +3,7 @@
 import file_details
 import io
 import system
-import ./names { last_name_of, originals_folder, parent_of, store }
+import ./names { last_name_of, originals_folder, outgoing_folder, parent_of, store }
 
 // Every link of ours has this before its absolute target. It doesn't change where the link leads,
 // but tells it from the game's own links, and from one that the player made to the same file.
@@ -17,6 +17,7 @@ pub data Survey {
   folders: Set<Text> = Set(),
   stored: List<Text> = [],    // the displaced originals
   vacant: Set<Text> = Set(),  // those whose folder is there, with at most our link in their place
+  outgoing: List<Text> = [],  // what a killed switch had taken from the game, but not yet deleted
 }
 
 // Two deployments that overlapped would each take the other's links for their own.
@@ -34,7 +35,11 @@ pub Overlap is Shown {
 }
 
 pub fn Survey.of(game: io.Folder) -> Survey {
-  var survey = Survey { stored: files_below(game, originals_folder) }
+  var survey = Survey {
+    stored: files_below(game, originals_folder),
+    outgoing: files_below(game, outgoing_folder),
+  }
+
   has_store = game.exists(store)
   for entry in game.walk("", folder => folder != store) {
     path = entry.name

@@ -2,7 +2,8 @@
 import io
 import ./course { Course }
 import ./layout { Layout }
-import ./names { key_of, store }
+import ./moved { checked_survey, is_in_place }
+import ./names { folders_of, is_inside, key_of, store }
 import ./plan { Plan }
 import ./record { Goal, Record }
 import ./steps { Retired }
@@ -42,10 +43,17 @@ fn run(game: io.Folder, before: Record, goal: Goal) -> Outcome {
       and identical(plan, Course.of(survey, before.made_folders, goal).plan)
   }
 
+  // Nothing is changed while a link is found in place of a folder that has mods in it.
+  claim before steps.clear_outgoing(_) { was_in_place(before) }
+  claim before steps.apply(_, _) { was_in_place(before) }
+  claim before Record.save(_, _) { was_in_place(before) }
+
   // No step is taken until recovery would know the goal, and each folder that's about to be made.
   claim before steps.apply(_, plan) {
     plan.is_empty()
-      or (last Record.save(saved, _) returned _ and identical(saved, begun(before, goal, plan)))
+      or (last Record.save(saved, _) returned _
+        and last Survey.of returned survey
+        and identical(saved, begun(before, goal, survey, plan)))
   }
 
   // A switch counts as finished only once all of its steps have succeeded.
@@ -54,13 +62,16 @@ fn run(game: io.Folder, before: Record, goal: Goal) -> Outcome {
     not saved.is_finished
       or (steps.apply returned _
         and last Course.of returned course
-        and identical(saved, finished(begun(before, goal, course.plan), course.layout)))
+        and last Survey.of returned survey
+        and identical(saved, finished(begun(before, goal, survey, course.plan), course.layout)))
   }
 
+  var survey = checked_survey(game, before)
   var retired = steps.clear_outgoing(game)  // A killed run may have left some.
-  Course { layout, plan } = take Course.of(Survey.of(game), before.made_folders, goal)
+  if not survey.outgoing.is_empty() { survey = checked_survey(game, before) }
+  Course { layout, plan } = take Course.of(survey, before.made_folders, goal)
 
-  during = begun(before, goal, plan)
+  during = begun(before, goal, survey, plan)
   if not plan.is_empty() { during.save(game) }
 
   retired += steps.apply(game, plan) catch cause { fail HalfMade { cause } }
@@ -69,16 +80,35 @@ fn run(game: io.Folder, before: Record, goal: Goal) -> Outcome {
   Outcome { mods: goal.mods, plan, retired }
 }
 
+spec fn was_in_place(record: Record) -> Bool {
+  last Survey.of returned survey and is_in_place(survey, record)
+}
+
 // A folder is recorded before it's made, or after a kill it would pass for one of the game's.
-fn begun(before: Record, goal: Goal, plan: Plan) -> Record {
+fn begun(before: Record, goal: Goal, survey: Survey, plan: Plan) -> Record {
   claim not result.is_finished and identical(result.goal, goal)
   claim every key: Text {
     result.made_folders.has(key)
       == (before.made_folders.has(key) or any folder in plan.make_folders { key_of(folder) == key })
   }
 
+  // Wherever the switch stops, the record has each link's folders, but for those left out below.
+  claim every folder: Text {
+    result.has_links_in(folder)
+      == ((any link: Text {
+        (survey.links.has(link) or plan.link.has(link)) and is_inside(link, folder)
+      })
+        and not (plan.remove_folders.has(folder)
+          and any link in survey.other_links { key_of(link) == key_of(folder) }))
+  }
+
   made_folders = before.made_folders.union(Set.of(plan.make_folders.map(key_of)))
-  Record { goal, made_folders, is_finished: false }
+
+  // Once a folder is removed, a link that stood beside it in another case would seem to replace it.
+  aliases = Set.of(survey.other_links.map(key_of))
+  aliased = Set.of(plan.remove_folders.filter(folder => aliases.has(key_of(folder))))
+  link_folders = folders_of(survey.links.keys() + plan.link.keys()).difference(aliased)
+  Record { goal, made_folders, is_finished: false, link_folders }
 }
 
 // A folder that's no longer wanted is forgotten, since the game may go on to make one of that name.
@@ -89,11 +119,15 @@ fn finished(during: Record, layout: Layout) -> Record {
       == (during.made_folders.has(key) and any folder in layout.folders { key_of(folder) == key })
   }
 
+  claim every folder: Text {
+    result.has_links_in(folder) == any link, _ in layout.links { is_inside(link, folder) }
+  }
+
   made_folders = during.made_folders.intersection(Set.of(layout.folders.map(key_of)))
-  Record { goal: during.goal, made_folders }
+  Record { goal: during.goal, made_folders, link_folders: folders_of(layout.links.keys()) }
 }
 
 // Returns the steps that a switch would take.
 pub fn preview(game: io.Folder, before: Record, goal: Goal) -> Plan {
-  Course.of(Survey.of(game), before.made_folders, goal).plan
+  Course.of(checked_survey(game, before), before.made_folders, goal).plan
 }
