@@ -70,6 +70,9 @@ pub fn holds_mods(folder: Str) -> Bool {
   })
 }
 
+// The line that follows those of the changed files.
+pub const change_advice = "If a game update did that, verify the game's files with no mods deployed, and reinstall the mod.\n"
+
 // What a command says of a link that's in a folder's place.
 pub fn moved_refusal(link: Str) -> CommandResult {
   reason = "is a link in place of a folder that has mods in it; put the folder back in its place"

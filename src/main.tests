@@ -8,8 +8,8 @@ import server/scenarios {
   write_file,
 }
 import ./machine {
-  holds_mods, interrupt, move_and_link, move_back, moved_refusal, output_of, tree, update,
-  visible_game,
+  change_advice, holds_mods, interrupt, move_and_link, move_back, moved_refusal, output_of, tree,
+  update, visible_game,
 }
 import ./names
 
@@ -777,5 +777,66 @@ test "a moved folder is noticed in a game that an earlier build deployed" with s
     move_back("game/Data/Trees", "elsewhere", "game/Data/Trees")
     Addition.link.add_at("game", "Data/TREES")
     _ = output_of("restore game")
+  })
+}
+
+const sharp_over_retro = "Deployed: Sharp > Retro\n"
+
+fn with_sharp_over_retro(scene: fn()) {
+  files: List<(Str, [u8])> = [
+    ("game/Data/Sky.dds", "plain\n"),
+    ("mods/Sharp/data/sky.dds", "sharp\n"),
+    ("mods/Sharp/data/new.dds", "new\n"),
+    ("mods/Retro/DATA/SKY.DDS", "retro\n"),
+    ("list.txt", "Sharp\nRetro\n"),
+  ]
+  scenarios.run(main, autostart: false, files: files, () => {
+    expect output_of("deploy game mods list.txt")
+      == "Links: 2 made, 0 removed. Originals: 1 stored, 0 put back.\n{sharp_over_retro}"
+    scene()
+  })
+}
+
+test "a winning file that has changed is named until the next deploy" with scenarios {
+  with_sharp_over_retro(() => {
+    write_file("mods/Retro/DATA/SKY.DDS", "retro, edited\n")
+    expect output_of("status game") == sharp_over_retro
+
+    write_file("mods/Sharp/data/sky.dds", "patched sky\n")
+    write_file("mods/Sharp/data/new.dds", "patched new\n")
+    write_file("mods/Bad/data", "a file\n")
+    write_file("bad.txt", "Bad\nSharp\n")
+    expect run_command("deploy game mods bad.txt")
+      == refusal(`"Bad/data" is a file, but Data needs a folder there`)
+
+    new_line = "Sharp/data/new.dds has changed since it was deployed.\n"
+    sky_lines = "Sharp/data/sky.dds has changed since it was deployed.\n{change_advice}"
+    expect output_of("status game") == new_line + sky_lines + sharp_over_retro
+    expect output_of("deploy game mods list.txt")
+      == new_line
+        + sky_lines
+        + "Links: 0 made, 0 removed. Originals: 0 stored, 0 put back.\n{sharp_over_retro}"
+    expect output_of("status game") == sharp_over_retro
+
+    write_file("mods/Sharp/data/sky.dds", "patched once more\n")
+    expect output_of("restore game")
+      == sky_lines
+        + "Links: 0 made, 2 removed. Originals: 0 stored, 1 put back.\nNo mods are deployed.\n"
+    expect output_of("status game") == "No mods are deployed.\n"
+  })
+}
+
+test "with the mods folder gone, the status names its files, and a restore works" with scenarios {
+  with_sharp_over_retro(() => {
+    main_host().run_function(() => io.rename_new("mods", "renamed"))
+    expect output_of("status game") == """
+      Sharp/data/new.dds is missing. Deploy again.
+      Sharp/data/sky.dds is missing. Deploy again.
+      Deployed: Sharp > Retro
+
+      """
+    expect output_of("restore game")
+      == "Links: 0 made, 2 removed. Originals: 0 stored, 1 put back.\nNo mods are deployed.\n"
+    expect tree("game") == ["Data/", "Data/Sky.dds = plain\n"]
   })
 }
