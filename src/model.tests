@@ -3,9 +3,11 @@
 import file_details
 import io
 import random
+import system
 import server/scenarios { kill, main_host, run_command, write_file }
 import ./machine {
-  holds_mods, interrupt, move_and_link, move_back, moved_refusal, output_of, tree, visible_game,
+  change_advice, holds_mods, interrupt, move_and_link, move_back, moved_refusal, output_of, tree,
+  visible_game,
 }
 import ./main
 
@@ -31,6 +33,7 @@ type Event =
   | restore
   | killed_restore(operation: u8)
   | recover
+  | status
   | report(List<ModName>)
   | game_update(pick: u8, changes_case: Bool)
   | new_game_file(Place)
@@ -38,9 +41,19 @@ type Event =
   | deleted_link(pick: u8)
   | moved_folder(pick: u8)
   | mod_change(ModName, Place)
+  | mod_edit(pick: u8, Edit)
 
-// `owner` is a mod's name, or "game".
-data File { owner: Text, path: Text, contents: Text }
+// What a write adds to a mod's file, and to its time in nanoseconds.
+table Edit | added: Str | later_by: Int {
+  usual    | "+"        | 1_000_000_000
+  longer   | "+"        | 0
+  newer    | ""         | 1
+  older    | ""         | -1
+  unseen   | ""         | 0
+}
+
+// `owner` is a mod's name, or "game". Only a mod's files are given their `modified` time.
+data File { owner: Text, path: Text, contents: Text, modified: Int = 0 }
 
 // The enabled mods, and the files that they had when a switch began, both highest rank first.
 data Goal { order: List<Text> = [], files: List<File> = [] }
@@ -85,7 +98,12 @@ fn Model.write(edit self, file: File) {
   remove_from(folder_of(file.owner), file.path)  // A mod may have an empty folder there.
   write_file("{folder_of(file.owner)}/{file.path}", file.contents)
   @files.push(file)
-  if file.owner == "game" { @add_folders(leading_to(file.path)) }
+  if file.owner == "game" { return @add_folders(leading_to(file.path)) }
+
+  time = system.FileTime.from_nanos(file.modified)
+  main_host().run_function(() => {
+    file_details.set_times(system.any_path("{folder_of(file.owner)}/{file.path}"), time, time)
+  })
 }
 
 // The game can't take over a folder that was made for links, except by keeping something in it.
@@ -117,6 +135,56 @@ fn Model.change_mod(edit self, owner: Str, path: Str) {
   @files.remove(at)
 }
 
+fn Model.edit_mod(edit self, pick: u8, change: Edit) {
+  found = @files.filter(file => file.owner != "game")
+  if found.is_empty() { return }
+
+  file = found[Int(pick) % found.size]
+  @files.retain(other => other != file)
+  @write(File {
+    ..file,
+    contents: file.contents + change.added,
+    modified: file.modified + change.later_by,
+  })
+}
+
+// What a file that was found earlier is now.
+fn Model.current(self, file: File) -> File? {
+  @files.first_where(now => now.owner == file.owner and now.path == file.path)
+}
+
+// The lines about the goal's winners that have changed, and those about the ones that are gone.
+fn Model.notices(self) -> (Text, Text) {
+  var changed = "", missing = ""
+  for file in @goal.files.sorted_by(file => "{file.owner}/{file.path}") {
+    if @goal.files.first_where(higher => same(higher.path, file.path)) != file { continue }
+
+    name = "{file.owner}/{file.path}"
+    match @current(file) {
+      none => missing.add("{name} is missing. Deploy again.\n")
+      some(now) => if now.contents.size != file.contents.size or now.modified != file.modified {
+        changed.add("{name} has changed since it was deployed.\n")
+      }
+    }
+  }
+
+  (if changed.is_empty() { changed } else { changed + change_advice }, missing)
+}
+
+// Expects these lines about the mods' files before all else, and no more of their kind.
+fn after_notices(output: Str, notices: Str) -> Text {
+  expect output.starts_with(notices)
+  rest = output[notices.size..]
+  expect not ["since it was deployed", change_advice, "is missing"].any(part => rest.contains(part))
+  rest
+}
+
+// Returns the rest of the status.
+fn Model.check_status(self) -> Text {
+  (changed, missing) = @notices()
+  after_notices(output_of("status game"), changed + missing)
+}
+
 fn Model.goal_of(self, order: [Text]) -> Goal {
   Goal { order: copy order, files: order.flat_map(owner => @files_of(owner)) }
 }
@@ -138,7 +206,7 @@ fn Model.expected(self, goal: Goal) -> List<File>? {
 // Recovery links a file even if its mod has lost it since.
 fn Model.line_for(self, file: File) -> Text {
   if file.owner == "game" { return "{file.path} = {file.contents}" }
-  "{file.path} -> {if @files.has(file) { file.contents[..] } else { "(nothing)" }}"
+  "{file.path} -> {@current(file)?.contents else "(nothing)"}"
 }
 
 fn in_any_case(lines: [Text]) -> List<Text> {
@@ -181,7 +249,10 @@ fn Model.switch(edit self, arguments: Str, goal: Goal) {
     return
   }
 
-  _ = output_of(arguments)
+  _ = after_notices(
+    output_of(arguments),
+    if arguments == "recover game" { "" } else { @notices().0 },
+  )
   @begin(goal)
   @finish()
   for target, link in links() {
@@ -225,7 +296,7 @@ fn Model.finish(edit self) {
   expect in_any_case(folders) == in_any_case(@game_folders() + Set.of(in_any_case(added)).keys())
 
   expect superseded_files() == @superseded.map(file => @line_for(file)).sorted()
-  expect output_of("status game")
+  expect @check_status()
     == if @goal.order.is_empty() {
       "No mods are deployed.\n"
     } else {
@@ -408,6 +479,7 @@ fn check_history(game: [Place], mods: [(ModName, Place)], history: [Event]) {
         :restore => model.switch("restore game", Goal {})
         :killed_restore(operation) => model.kill_switch("restore game", Goal {}, operation)
         :recover => model.recover()
+        :status => if model.expected(model.goal) is not none { _ = model.check_status() }
         :report(enabled) => model.check_report(write_list(enabled))
         :game_update(pick, changes_case) => model.replace(pick, changes_case)
         :new_game_file(place) => model.update(place.path, place.path)
@@ -415,9 +487,10 @@ fn check_history(game: [Place], mods: [(ModName, Place)], history: [Event]) {
         :deleted_link(pick) => delete_link(pick)
         :moved_folder(pick) => move_folder(pick)
         :mod_change(mod, place) => model.change_mod(mod.name, place.path)
+        :mod_edit(pick, change) => model.edit_mod(pick, change)
       }
 
-      expect event is :mod_change(_, _) or tree("mods") == mods_before
+      expect event is :mod_change(_, _) | :mod_edit(_, _) or tree("mods") == mods_before
     }
 
     model.switch("restore game", Goal {})
@@ -439,7 +512,7 @@ test "so does a long history" (seed: u64) with scenarios {
   var rng = random.new(seed)
   game = List.filled_by(rng.below(4), _ => any_place(edit rng))
   mods = List.filled_by(8, _ => (any_mod(edit rng), any_place(edit rng)))
-  check_history(game, mods, List.filled_by(30, _ => any_event(edit rng)))
+  check_history(game, mods, List.filled_by(38, _ => any_event(edit rng)))
 }
 
 fn any_place(edit rng: random.Rng) -> Place { Place.all[rng.below(Place.all.size)] }
@@ -449,7 +522,7 @@ fn any_mod(edit rng: random.Rng) -> ModName { ModName.all[rng.below(ModName.all.
 fn any_event(edit rng: random.Rng) -> Event {
   mods = List.filled_by(1 + rng.below(3), _ => any_mod(edit rng))
   (number, place) = (u8(rng.below(200)), any_place(edit rng))
-  match rng.below(20) {
+  match rng.below(24) {
     0..=3 => :deploy(mods)
     4 | 5 => :killed_deploy(mods, number)
     6 => :restore
@@ -461,6 +534,8 @@ fn any_event(edit rng: random.Rng) -> Event {
     15 => :new_game_folder(place)
     16 | 17 => :report(mods)
     18 => :moved_folder(number)
+    19 | 20 => :mod_edit(number, Edit.all[rng.below(Edit.all.size)])
+    21 | 22 => :status
     else => :mod_change(mods[0], place)
   }
 }
