@@ -4,12 +4,10 @@
 - **Which end of the list ranks highest?** The spec doesn't say. The first line does.
 - **What becomes of the old original when an update brings a new one?** It's kept in `.modlayer/superseded/`, since it may be the only copy. So `.modlayer` outlasts a restore until the player deletes it.
 - **What if a link is deleted, and nothing takes its place?** An update that drops a file looks like a player who deleted a link. The stored original is still put back.
-- **What if an updater writes through a link, and doesn't replace it?** Then it changes the mod's file, which modlayer can't prevent or notice. The spec only speaks of links that are replaced.
 - **Should a restore go ahead on a full disk, or past a folder that it can't read?** The spec says "always". It stops with nothing lost, and works once that's mended. Going ahead would mean no saved goal, or links that it can't see.
 - **What if an update renames a link, or its folder?** The link is removed, and the original goes back to its old path. It could follow the link instead, but an updater's backup looks the same.
 - **Is a real file `SKY`, beside an untouched link `Sky`, an update?** It is, since they're the same name, so only `SKY` is left after a restore. The alternative is to keep both, and refuse to override them.
 - **Is the game's new, empty `Saves/` the same folder as a `saves/` that was made for links?** It is, so it's removed. To keep it, the record would need each folder's spelling.
-- **Should `status` and `recover` look at the mods?** They go by the saved goal. So the status misses a file that a mod has lost, and recovery links it all the same. A deploy mends that.
 
 ## Rules that must always hold
 1. Removing every mod gives me back my original files exactly.
@@ -19,6 +17,8 @@
 5. A switch changes only the links that need changing.
 6. My mods are never changed.
 7. A folder that I move and link back never costs an original its place.
+8. `status` names every deployed file that has changed or gone, and no other.
+9. Whatever has become of my mods folder, a restore still works.
 
 ## Other rules
 - A line of the list may start with `+`, which is needed if the mod's name starts with `+`, `-` or `#`. A mod may be listed only once, and a disabled one needn't be installed.
@@ -37,7 +37,11 @@
 - A link is modlayer's if its target starts with `/./././`, wherever in the game it has been moved. Any other link is an original.
 - An update also supersedes an original by adding a real file of its name in another case, by putting a folder or a link in its place, or by making a folder above it a real file. Anything else that only stands beside it or its folder, in another case, leaves it an original. A restore then puts it back, and a deploy that overrides it is refused as a clash.
 - A half-made switch needn't be recovered: a deploy or a restore goes on from wherever it stopped. A switch that was killed before it saved its goal has changed nothing, and recovery leaves the old mods.
-- If an update makes the saved goal clash with the game, `recover` and `status` fail and name the clash. A restore still works.
+- If an update makes the saved goal clash with the game, `recover` and `status` fail and name the clash, though `status` first names the changed and missing files. A restore still works.
+- Changed files come first in the output, then one line of advice, and then, in `status` alone, the missing files. Each group is sorted by the bytes of the printed path. They stop nothing, and change no exit code. A refused command prints none of them, and forgets nothing.
+- Those lines are about the winners of the saved goal, in the mods folder where that deploy found them, even if the new list drops their mod. After any deploy, the files as it found them count as unchanged. A game that an older build deployed has no changed files until after its next deploy.
+- A mod's file is missing if it's gone, can't be looked at, or is no longer a regular file, as when it's now a symbolic link. It isn't if a folder above it was moved and linked back.
+- `recover` goes by the saved goal. It links a file even if the mod has lost it, and doesn't say what has changed.
 - A switch, even a restore, needs a little free space, and the files that it displaces have to be on the same file system as the top of the game. Otherwise it stops with nothing lost.
 - A mod may add files on another file system. Such a link is renamed to `.modlayer-outgoing-N` before it's deleted. If an update replaces it at that instant, and the switch is then killed, the update's file keeps that name.
 - A command waits while another is switching the same game.

@@ -2,6 +2,7 @@ stet 55 sha384:26ddffcae810c9e652173bd82c143449b901fbec22662ef3d37be99e9c436ea6b
 
 // All that this program may access. If its code needs more, stet check says what to add.
 limits src/main.stet
-  may read args
+  may read anything  // The record, and not the command line, tells status where the mods are.
   may edit $1  // The game, and never the mods.
   only src/moved may use src/survey.Survey.of  // So every command refuses a moved folder.
+  only src/changes may use system.any_path

@@ -2,7 +2,7 @@
 import io
 import system
 import ./names { key_of, last_name_of }
-import ./ranking { Mod }
+import ./ranking { Mod, Stamp }
 
 pub table Flaw | message: Str {
   missing      | "there's no such mod"
@@ -34,19 +34,19 @@ fn folder_for(name: Str, installed: [Text]) -> Text {
 }
 
 fn read_mod(library: io.Folder, name: Str) -> Mod {
-  var paths = List<Text>()
+  var stamps = Map<Text, Stamp>()
   for entry in library.walk(name, _ => true) {
     if key_of(last_name_of(entry.name)) == names.store {
       fail BadMod { path: "{name}/{entry.name}", flaw: :reserved }
     }
 
     match entry.stat.kind {
-      :file => paths.push(entry.name)
+      :file => stamps[entry.name] = Stamp(entry.stat.size, entry.stat.modified)
       :folder => {}
       // A link in a downloaded mod could lead the game to any of the player's files.
       else => fail BadMod { path: "{name}/{entry.name}", flaw: :not_file }
     }
   }
 
-  Mod(name, paths)
+  Mod(name, stamps.keys(), stamps)
 }

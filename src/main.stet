@@ -2,6 +2,8 @@ import cli
 import error
 import io
 import unix
+import ./changes { Changes }
+import ./layout { Clash }
 import ./library
 import ./messages
 import ./mod_list
@@ -95,15 +97,23 @@ fn inspect<E>(folder: Path, describe: fn(io.Folder, Record) -> Text fails E) -> 
   describe(game, Record.load(game))
 }
 
+fn status(game: io.Folder, saved: Record) -> Text {
+  notices = messages.changes_text(Changes.since(saved.goal))
+  repairs = switch.preview(game, saved, saved.goal) catch Clash(clash) {
+    io.write_stdout(notices)  // The update that caused the clash may have spoiled a mod too.
+    fail clash
+  }
+
+  notices + messages.status_text(saved, repairs)
+}
+
 // Returns what to print.
 fn run(command: Command) -> Text {
   match command {
     :deploy(selection) => run_switch(selection.game.path(), selection.goal())
     :restore(options) => run_switch(options.game.path(), Goal {})
     :recover(options) => run_recover(options.game.path())
-    :status(options) => inspect(options.game.path(), (game, saved) => {
-      messages.status_text(saved, switch.preview(game, saved, saved.goal))
-    })
+    :status(options) => inspect(options.game.path(), (game, saved) => status(game, saved))
     :preview(selection) => inspect(selection.game.path(), (game, saved) => {
       messages.plan_text(switch.preview(game, saved, selection.goal()))
     })

@@ -840,3 +840,89 @@ test "with the mods folder gone, the status names its files, and a restore works
     expect tree("game") == ["Data/", "Data/Sky.dds = plain\n"]
   })
 }
+
+type Fate = deleted | emptied | overwritten | looped | locked | linked_back
+
+fn Fate.befall(self, path: Str) {
+  place = system.any_path(path)
+  if self is :locked { return file_details.chmod(place, 0) }
+
+  io.rename_new(place, "elsewhere")
+  match self {
+    :deleted | :locked => {}
+    :emptied => io.make_folders(place)
+    :overwritten => io.save(place, "another file")
+    :looped => file_details.make_symlink(system.any_path("/here/{path}"), place)
+    :linked_back => file_details.make_symlink("/here/elsewhere", place)
+  }
+}
+
+test "whatever becomes of the mods, the status says so, and a restore works" with scenarios {
+  with_game(() => {
+    original = tree("game")
+    _ = output_of("deploy game mods sharp")
+    oak = "Sharp/data/Trees/oak.nif"
+    path = each("mods", "mods/Sharp", "mods/Sharp/data/Trees", "mods/{oak}")
+    fate = each(Fate.all)
+    main_host().run_function(() => fate.befall(path))
+
+    is_file = path.ends_with(oak)
+    is_changed = is_file and fate is :overwritten
+    is_there = if is_file { fate is :overwritten | :locked } else { fate is :linked_back }
+    status = output_of("status game")
+    expect status.contains("{oak} is missing.") == not is_there
+    expect status.contains("{oak} has changed") == is_changed
+
+    expect output_of("restore game").contains("{oak} has changed") == is_changed
+    expect tree("game") == original
+  })
+}
+
+test "a status that ends with a clash still names the changed files" with scenarios {
+  with_sharp_over_retro(() => {
+    write_file("mods/Sharp/data/sky.dds", "patched sky\n")
+    Addition.full_folder.add_at("game", "Data/NEW.DDS")
+    outcome = run_command("status game")
+    expect outcome.exit_code == 1 and outcome.stderr.contains("needs a folder there")
+    expect outcome.stdout
+      == "Sharp/data/sky.dds has changed since it was deployed.\n{change_advice}"
+  })
+}
+
+test "changed and missing files are each in the order of their printed paths" with scenarios {
+  with_game(() => {
+    paths = ["B", "a", "a b", "z", "\u{1b}"].map(name => "Retro/{name}")
+    for path in paths { write_file("mods/{path}", "") }
+    _ = output_of("deploy game mods retro")
+    is_removed = each(false, true)
+    for path in paths {
+      if is_removed { remove_file("mods/{path}") } else { write_file("mods/{path}", "patched") }
+    }
+
+    ending = if is_removed {
+      "is missing. Deploy again."
+    } else {
+      "has changed since it was deployed."
+    }
+
+    expect output_of("status game").lines().first_items(5).map(line => "{line}")
+      == ["B", "a", "a b", "z", "\u{fffd}"].map(name => "Retro/{name} {ending}")
+  })
+}
+
+test "a game that an earlier build deployed has no changed files until it's deployed again"
+    with scenarios {
+  with_game(() => {
+    _ = output_of("deploy game mods sharp")
+    write_file("game/.modlayer/record.json", earlier_record)
+    write_file("mods/Sharp/data/sky.DDS", "patched")
+    remove_file("mods/Sharp/data/Trees/oak.nif")
+    expect output_of("status game")
+      == "Sharp/data/Trees/oak.nif is missing. Deploy again.\nDeployed: Sharp\n"
+    expect output_of("deploy game mods sharp").starts_with("Links: ")
+
+    write_file("mods/Sharp/data/sky.DDS", "patched again")
+    expect output_of("status game")
+      == "Sharp/data/sky.DDS has changed since it was deployed.\n{change_advice}Deployed: Sharp\n"
+  })
+}

@@ -1,5 +1,6 @@
 // What the commands print. Names come from downloaded mods, so each is made safe for a terminal.
 import printf { replace_control_chars }
+import ./changes { Changes }
 import ./plan { Plan }
 import ./record { Record }
 import ./switch { Outcome }
@@ -13,7 +14,7 @@ pub fn outcome_text(outcome: Outcome) -> Text {
       + "Originals: {plan.store.size} stored, {plan.put_back.size} put back."
   )
   lines.push(mods_line(outcome.mods))
-  printable(lines)
+  printable(changed_lines(outcome.changed) + lines)
 }
 
 pub fn plan_text(plan: Plan) -> Text {
@@ -35,6 +36,26 @@ pub fn status_text(record: Record, repairs: Plan) -> Text {
   }
 
   printable(lines + step_lines(repairs).map(line => "  {line}"))
+}
+
+pub fn changes_text(changes: Changes) -> Text {
+  missing = in_printed_order(changes.missing).map(path => "{path} is missing. Deploy again.")
+  printable(changed_lines(changes.changed) + missing)
+}
+
+fn changed_lines(paths: [Text]) -> List<Text> {
+  if paths.is_empty() { return [] }
+
+  var lines = in_printed_order(paths).map(path => "{path} has changed since it was deployed.")
+  lines.push(
+    "If a game update did that, verify the game's files with no mods deployed, "
+      + "and reinstall the mod."
+  )
+  lines
+}
+
+fn in_printed_order(paths: [Text]) -> List<Text> {
+  paths.map(path => replace_control_chars(path)).sorted()
 }
 
 fn step_lines(plan: Plan) -> List<Text> {

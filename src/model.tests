@@ -182,7 +182,14 @@ fn after_notices(output: Str, notices: Str) -> Text {
 // Returns the rest of the status.
 fn Model.check_status(self) -> Text {
   (changed, missing) = @notices()
-  after_notices(output_of("status game"), changed + missing)
+  outcome = run_command("status game")
+  if @expected(@goal) is none {
+    expect outcome.exit_code == 1 and outcome.stderr.contains("needs a folder there")
+  } else {
+    expect (outcome.exit_code, outcome.stderr) == (0, "")
+  }
+
+  after_notices(outcome.stdout, changed + missing)
 }
 
 fn Model.goal_of(self, order: [Text]) -> Goal {
@@ -479,7 +486,7 @@ fn check_history(game: [Place], mods: [(ModName, Place)], history: [Event]) {
         :restore => model.switch("restore game", Goal {})
         :killed_restore(operation) => model.kill_switch("restore game", Goal {}, operation)
         :recover => model.recover()
-        :status => if model.expected(model.goal) is not none { _ = model.check_status() }
+        :status => { _ = model.check_status() }
         :report(enabled) => model.check_report(write_list(enabled))
         :game_update(pick, changes_case) => model.replace(pick, changes_case)
         :new_game_file(place) => model.update(place.path, place.path)

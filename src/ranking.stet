@@ -1,12 +1,23 @@
 // Decides which mod wins each path.
+import system { FileTime }
 import ./names { has_key, is_same_name, key_of }
 
-// `files` has each path as the mod spells it, by its key.
-pub type Mod { pub readonly name: Text, pub readonly files: Map<Text, Text> }
+// A file's size and modification time, which show whether it has been written to.
+pub data Stamp { size: Int, seconds: Int, nanos: Int }
+
+pub fn Stamp.new(size: Int, modified: FileTime) -> Stamp {
+  Stamp { size, seconds: modified.seconds, nanos: modified.subsecond_nanos }
+}
+
+pub type Mod {
+  pub readonly name: Text,
+  pub readonly files: Map<Text, Text>,    // each path as the mod spells it, by its key
+  pub readonly stamps: Map<Text, Stamp>,  // by path
+}
   claim every key, path in @files { has_key(path, key) }
 
-// A file of a mod. `path` is below the mod's own folder.
-pub data Source { mod: Text, path: Text }
+// A file of a mod. `path` is below the mod's own folder. Older builds saved no stamp.
+pub data Source { mod: Text, path: Text, stamp: Stamp? = none }
 
 pub fn Source.in_library(self) -> Text { "{@mod}/{@path}" }
 
@@ -18,7 +29,7 @@ pub SuppliedTwice is Shown {
   }
 }
 
-pub fn Mod.new(name: Str, paths: [Text]) -> Mod {
+pub fn Mod.new(name: Str, paths: [Text], take stamps: Map<Text, Stamp> = Map()) -> Mod {
   claim fails == any at, path in paths {
     any earlier in paths[..at] { is_same_name(earlier, path) }
   }
@@ -41,7 +52,7 @@ pub fn Mod.new(name: Str, paths: [Text]) -> Mod {
     files[key] = path
   }
 
-  Mod { name, files }
+  Mod { name, files, stamps }
 }
 
 pub spec fn are_by_key(winners: Map<Text, Source>) -> Bool {
@@ -71,7 +82,9 @@ pub fn winners(mods: [Mod]) -> Map<Text, Source> {
 
       invariant every done, _ in mod.files { _rest.has(done) or won.has(done) }
 
-      if not won.has(key) { won[key] = Source { mod: mod.name, path } }
+      if not won.has(key) {
+        won[key] = Source { mod: mod.name, path, stamp: mod.stamps.get(path) }
+      }
     }
   }
 
@@ -82,5 +95,6 @@ pub spec fn wins_at(mods: [Mod], rank: Int, key: Text, winner: Source) -> Bool {
   0 <= rank < mods.size
     and winner.mod == mods[rank].name
     and mods[rank].files.get(key) == winner.path
+    and mods[rank].stamps.get(winner.path) == winner.stamp
     and every higher in 0..rank { not mods[higher].files.has(key) }
 }

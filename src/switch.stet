@@ -1,5 +1,6 @@
 // A switch takes a game from whatever state it's in to a goal. Callers hold the game's lock.
 import io
+import ./changes { Changes }
 import ./course { Course }
 import ./layout { Layout }
 import ./moved { checked_survey, is_in_place }
@@ -9,7 +10,12 @@ import ./record { Goal, Record }
 import ./steps { Retired }
 import ./survey { Survey }
 
-pub data Outcome { mods: List<Text>, plan: Plan, retired: List<Retired> }
+pub data Outcome {
+  mods: List<Text>,
+  plan: Plan,
+  retired: List<Retired>,
+  changed: List<Text> = [],  // the mods' files that changed while they were deployed
+}
 
 pub data HalfMade { cause: io.Error }
 
@@ -19,7 +25,13 @@ pub HalfMade is Shown {
   }
 }
 
-pub fn switch_to(game: io.Folder, goal: Goal) -> Outcome { run(game, resume(game), goal) }
+pub fn switch_to(game: io.Folder, goal: Goal) -> Outcome {
+  before = resume(game)
+  outcome = run(game, before, goal)
+
+  // This comes last, since a link can be written through until it's removed.
+  Outcome { ..outcome, changed: Changes.since(before.goal).changed }
+}
 
 // Finishes a half-made switch, or returns none if there isn't one. The steps are planned afresh,
 // since the game may have been updated meanwhile.

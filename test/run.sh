@@ -71,3 +71,31 @@ expect_contents game/Data/Sky.dds sharp
 expect_contents game/Data/Sky.dds 'new sky'
 expect_contents game/.modlayer/superseded/1/Data/Sky.dds 'game sky'
 [ ! -L game/Data/Sky.dds.bak ]
+
+# This updater writes through a link. Only the record tells the status where the mods are.
+touch -d '1960-01-01' mods/Sharp/libgame.so
+touch -d '2400-01-01' mods/Sharp/by_hand
+"$PROGRAM" deploy game mods sharp_first
+echo spoiled > game/Data/Sky.dds
+rm "mods/Sharp/$long_name"
+"$PROGRAM" status game > status
+diff - status <<END
+Sharp/data/sky.dds has changed since it was deployed.
+If a game update did that, verify the game's files with no mods deployed, and reinstall the mod.
+Sharp/$long_name is missing. Deploy again.
+Deployed: Sharp > Retro
+END
+
+# A folder that's moved and linked back has to be in its place for a restore.
+mv game/Data moved_data
+ln -s ../moved_data game/Data
+fingerprint game > game_linked
+exit_code=0
+"$PROGRAM" restore game 2> refusal || exit_code=$?
+[ "$exit_code" = 1 ]
+grep -F '"Data" is a link' refusal
+fingerprint game | diff game_linked -
+rm game/Data
+mv moved_data game/Data
+"$PROGRAM" restore game | grep -F 'Sharp/data/sky.dds has changed'
+expect_contents game/Data/Sky.dds 'new sky'

@@ -1,0 +1,31 @@
+// Finds the deployed files that are no longer as the latest deploy found them.
+import file_details
+import system
+import ./ranking { Stamp }
+import ./record { Goal }
+
+// Each path is below the mods folder.
+pub data Changes { changed: List<Text> = [], missing: List<Text> = [] }
+
+pub fn Changes.since(deployed: Goal) -> Changes {
+  // Whatever has become of the mods folder, looking at it stops no command.
+  claim succeeds
+
+  var changes = Changes {}
+  for _, winner in deployed.winners {
+    path = winner.in_library()
+    match stamp_at("{deployed.library}/{path}") {
+      none => changes.missing.push(path)
+      some(now) => if winner.stamp is some(then) and then != now { changes.changed.push(path) }
+    }
+  }
+
+  changes
+}
+
+// Returns none unless there's a regular file that can be looked at. Links on the way to it are
+// followed, as they are when the game reads it.
+fn stamp_at(target: Str) -> Stamp? {
+  file = try (file_details.metadata(system.any_path(target), follow: false) catch _ { none })
+  if file.kind is :file { Stamp(file.size, file.modified) } else { none }
+}
