@@ -1,13 +1,7 @@
 # Notes
 
 ## Open questions
-- **Which end of the list ranks highest?** The spec doesn't say. The first line does.
-- **What becomes of the old original when an update brings a new one?** It's kept in `.modlayer/superseded/`, since it may be the only copy. So `.modlayer` outlasts a restore until the player deletes it.
-- **What if a link is deleted, and nothing takes its place?** An update that drops a file looks like a player who deleted a link. The stored original is still put back.
-- **Should a restore go ahead on a full disk, or past a folder that it can't read?** The spec says "always". It stops with nothing lost, and works once that's mended. Going ahead would mean no saved goal, or links that it can't see.
-- **What if an update renames a link, or its folder?** The link is removed, and the original goes back to its old path. It could follow the link instead, but an updater's backup looks the same.
-- **Is a real file `SKY`, beside an untouched link `Sky`, an update?** It is, since they're the same name, so only `SKY` is left after a restore. The alternative is to keep both, and refuse to override them.
-- **Is the game's new, empty `Saves/` the same folder as a `saves/` that was made for links?** It is, so it's removed. To keep it, the record would need each folder's spelling.
+There are none.
 
 ## Rules that must always hold
 1. Removing every mod gives me back my original files exactly.
@@ -21,10 +15,11 @@
 9. Whatever has become of my mods folder, a restore still works.
 
 ## Other rules
+- The first line of the list ranks highest.
 - A line of the list may start with `+`, which is needed if the mod's name starts with `+`, `-` or `#`. A mod may be listed only once, and a disabled one needn't be installed.
 - Case is compared by Unicode's simple folding, so `É` is `é`, but `ß` isn't `ss`.
 - A link takes the game's spelling. A new folder takes that of the highest mod that needs it, and keeps it while it exists. If the game has one folder in several cases, a mod's new files all go in one of them, and stay there.
-- A mod's empty folders aren't deployed. A folder that was made for links is removed with them, unless something else is in it. Until that switch has finished, an empty folder that the game makes under its name, in any case, is taken for modlayer's.
+- A mod's empty folders aren't deployed. A folder that was made for links is removed with them, unless something else is in it. Until that switch has finished, an empty folder that the game makes under its name, in any case, is taken for modlayer's, and goes with it.
 - A deploy is refused, before it changes anything, if:
   - a name is a file in the game or one mod, and a folder in another. A game's link to a folder counts as a file;
   - a mod has two files that differ only in case, or overrides two such files of the game's;
@@ -35,13 +30,17 @@
 - While a switch is half made, the folders of both the old mods and the new count as having mods in them. A link of modlayer's is then refused only above a stored original, since one mod's file may be replacing another's folder.
 - If the record is lost, a restore still puts back every file, but the folders that were made for links stay, empty.
 - A link is modlayer's if its target starts with `/./././`, wherever in the game it has been moved. Any other link is an original.
-- An update also supersedes an original by adding a real file of its name in another case, by putting a folder or a link in its place, or by making a folder above it a real file. Anything else that only stands beside it or its folder, in another case, leaves it an original. A restore then puts it back, and a deploy that overrides it is refused as a clash.
+- A superseded original is kept in `.modlayer/superseded/`, so `.modlayer` outlasts a restore until the player deletes it.
+- If a link is deleted, or it or its folder is renamed, its original returns to its old path. A renamed link is removed.
+- A real file `SKY` is an update even beside an untouched link `Sky`, so only `SKY` is left after a restore.
+- An update also supersedes an original by putting a folder or a link in its place, or by making a folder above it a real file. Anything else that only stands beside it or its folder, in another case, leaves it an original. A restore then puts it back, and a deploy that overrides it is refused as a clash.
 - A half-made switch needn't be recovered: a deploy or a restore goes on from wherever it stopped. A switch that was killed before it saved its goal has changed nothing, and recovery leaves the old mods.
 - If an update makes the saved goal clash with the game, `recover` and `status` fail and name the clash, though `status` first names the changed and missing files. A restore still works.
 - Changed files come first in the output, then one line of advice, and then, in `status` alone, the missing files. Each group is sorted by the bytes of the printed path. They stop nothing, and change no exit code. A refused command prints none of them, and forgets nothing.
 - Those lines are about the winners of the saved goal, in the mods folder where that deploy found them, even if the new list drops their mod. After any deploy, the files as it found them count as unchanged. A game that an older build deployed has no changed files until after its next deploy.
 - A mod's file is missing if it's gone, can't be looked at, or is no longer a regular file, as when it's now a symbolic link. It isn't if a folder above it was moved and linked back.
 - `recover` goes by the saved goal. It links a file even if the mod has lost it, and doesn't say what has changed.
-- A switch, even a restore, needs a little free space, and the files that it displaces have to be on the same file system as the top of the game. Otherwise it stops with nothing lost.
+- A switch, even a restore, stops with nothing lost on a full disk, or at a folder of the game's that it can't read. It works once that's mended.
+- The files that a switch displaces have to be on the same file system as the top of the game. Otherwise it stops with nothing lost.
 - A mod may add files on another file system. Such a link is renamed to `.modlayer-outgoing-N` before it's deleted. If an update replaces it at that instant, and the switch is then killed, the update's file keeps that name.
 - A command waits while another is switching the same game.
