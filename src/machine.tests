@@ -62,11 +62,16 @@ pub fn move_back(folder: Str, from: Str, link: Str) {
   })
 }
 
-// Whether the disk has a link in this folder of the game's, or an original that was stored from it.
+// Whether this folder has a deployed link or a stored original below it, or one was stored from it.
 pub fn holds_mods(folder: Str) -> Bool {
   tree("game").any(line => {
-    (line.starts_with("{folder}/") and line.contains(" -> "))
-      or (line.starts_with(".modlayer/originals/{folder}/") and not line.ends_with("/"))
+    match line.strip_prefix(".modlayer/originals/") {
+      some(stored) => not line.ends_with("/")
+        and (line.starts_with("{folder}/") or stored.starts_with("{folder}/"))
+      none => line.starts_with("{folder}/")
+        and line.contains(" -> ")
+        and not line.starts_with(".modlayer/")
+    }
   })
 }
 

@@ -632,7 +632,8 @@ test "a folder that's moved and linked back is refused until it's in its place" 
     _ = output_of("deploy game mods both")
 
     // The second displaced no original.
-    (folder, to) = (each("Data", "Extra/deep"), each("elsewhere", "game/Data2"))
+    folder = each("Data", "Extra/deep", ".modlayer/originals", ".modlayer/originals/Data")
+    to = each("elsewhere", "game/Data2")
     move_and_link("game/{folder}", to, "game/{folder}", "/here/{to}")
     before = tree(".")
     for command in surveying_commands { expect run_command(command) == moved_refusal(folder) }
@@ -702,6 +703,31 @@ test "whenever a folder is moved and linked back, the original game can still be
     move_back("game/{folder.path}", "elsewhere", "game/{link}")
     _ = output_of("restore game")
     expect tree("game") == original
+  })
+}
+
+test "a store that's moved and linked back is refused" with scenarios {
+  with_game(() => {
+    _ = output_of("deploy game mods both")
+    move_and_link("game/.modlayer", "elsewhere", "game/.modlayer", "/here/elsewhere")
+    for command in surveying_commands { expect run_command(command) == moved_refusal(".modlayer") }
+  })
+}
+
+test "a stored link that an update made a folder doesn't hinder a recovery" with scenarios {
+  with_game(() => {
+    Addition.link.add_at("game", "Music")
+    write_file("mods/Retro/Music", "retro music")
+    write_file("mods/Sharp/Music/theme.ogg", "sharp theme")
+    _ = output_of("deploy game mods retro")
+    main_host().run_function(() => io.Folder.open_to_edit("game").remove("Music"))
+    Addition.full_folder.add_at("game", "Music")
+    operation = each(1..=max_operations)
+    was_killed = interrupt("deploy game mods sharp", operation, kill)
+    if operation == max_operations { expect not was_killed }
+
+    _ = output_of("restore game")
+    expect tree("game/Music") == ["file = added"]
   })
 }
 

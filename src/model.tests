@@ -391,10 +391,12 @@ fn delete_link(pick: u8) {
 
 // Moves a folder that has mods in it, links it back, tries a restore, and puts the folder back.
 fn move_folder(pick: u8) {
-  found = game_entries().filter(entry => entry.stat.kind is :folder and holds_mods(entry.name))
+  found = tree("game")
+    .filter_map(line => line.strip_suffix("/").map(name => "{name}"))
+    .filter(folder => folder == ".modlayer" or holds_mods(folder))
   if found.is_empty() { return }
 
-  folder = found[Int(pick) % found.size].name
+  folder = found[Int(pick) % found.size]
   before = tree("game")
   move_and_link("game/{folder}", "elsewhere", "game/{folder}", "/here/elsewhere")
   expect run_command("restore game") == moved_refusal(folder)
