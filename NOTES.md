@@ -26,8 +26,8 @@ There are none.
   - a mod is a symbolic link, or holds one, a pipe, a device, or anything named `.modlayer`;
   - the game's folder and the mods folder overlap.
 - Every command refuses a game with another `.modlayer` further down, or with a folder that it can't read. It also refuses one that has modlayer's links but no `.modlayer`. If that was deleted, make an empty one, and a restore then removes the links.
-- A link in place of a folder with mods in it is refused wherever it leads, and whoever made it. If the folder is gone, so is a link of its name in another case. Of several such links, one is named. A `recover` with nothing to finish doesn't look.
-- While a switch is half made, the folders of both the old mods and the new count as having mods in them, unless one is being removed and already had a link beside it in another case. A link of modlayer's is then refused only above a stored original, since one mod's file may be replacing another's folder.
+- A link in place of a folder with mods in it is refused wherever it leads, and whoever made it. That goes for `.modlayer` and the folders of stored originals in it too. If the folder is gone, so is a link of its name in another case. Of several such links, one is named. A `recover` with nothing to finish refuses only a linked `.modlayer`.
+- While a switch is half made, the folders of both the old mods and the new count as having mods in them, unless a link of that name was already stored, or was beside one that's being removed. A link of modlayer's is then refused only above a stored original, since one mod's file may be replacing another's folder.
 - If the record is lost, a restore still puts back every file, but the folders that were made for links stay, empty.
 - A link is modlayer's if its target starts with `/./././`, wherever in the game it has been moved. Any other link is an original.
 - A superseded original is kept in `.modlayer/superseded/`, so `.modlayer` outlasts a restore until the player deletes it.

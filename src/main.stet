@@ -7,7 +7,7 @@ import ./layout { Clash }
 import ./library
 import ./messages
 import ./mod_list
-import ./moved { checked_survey }
+import ./moved { checked_record, checked_survey }
 import ./originals { Originals }
 import ./ranking { Mod }
 import ./record { Goal, Record }
@@ -94,7 +94,7 @@ fn run_recover(folder: Path) -> Text {
 fn inspect<E>(folder: Path, describe: fn(io.Folder, Record) -> Text fails E) -> Text {
   game = io.Folder.open_to_read(folder)
   _lock = game.lock(shared: true)
-  describe(game, Record.load(game))
+  describe(game, checked_record(game))
 }
 
 fn status(game: io.Folder, saved: Record) -> Text {

@@ -1,7 +1,7 @@
 // Notices a folder that was moved away with mods in it, and linked back. A survey doesn't follow
 // the link, so a switch would leave those mods in place, and take the link for an update's file.
 import io
-import ./names { folders_of, is_inside, key_of }
+import ./names { folders_of, is_inside, key_of, originals_folder, store }
 import ./record { Record }
 import ./survey { Survey }
 
@@ -19,9 +19,30 @@ pub fn checked_survey(game: io.Folder, record: Record) -> Survey {
     last Survey.of returned survey and identical(result, survey) and is_in_place(result, record)
   }
 
+  refuse_link_at(game, originals_folder)
   survey = Survey.of(game)
   if link_for_folder(survey, record) is some(link) { fail Moved { link } }
+  if stored_link_for_folder(survey, record) is some(link) {
+    fail Moved { link: "{originals_folder}/{link}" }
+  }
+
   survey
+}
+
+// Loads the record, unless a link has taken the place of the store.
+pub fn checked_record(game: io.Folder) -> Record {
+  refuse_link_at(game, store)
+  Record.load(game)
+}
+
+fn refuse_link_at(game: io.Folder, folder: Str) {
+  if game.stat(folder)?.kind == :link { fail Moved { link: folder } }
+}
+
+// Only the record tells a folder of the store's that was linked back from a displaced link.
+fn stored_link_for_folder(survey: Survey, record: Record) -> Text? {
+  folder_keys = record.link_folder_keys()
+  survey.stored_links.keys().first_where(link => folder_keys.has(key_of(link)))
 }
 
 // Whether no link stands where a stored original, or a link that was recorded, has a folder.

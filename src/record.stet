@@ -18,8 +18,8 @@ pub data Record {
   goal: Goal = Goal {},
   made_folders: Set<Text> = Set(),  // their keys
   is_finished: Bool = true,
-  // The folders that may have our links below them, spelled as on the disk. Older builds saved
-  // none.
+  // The folders that may have our links or stored originals, spelled as on the disk. Older builds
+  // saved none.
   link_folders: Set<Text>? = none,
 }
 

@@ -15,7 +15,8 @@ pub data Survey {
   files: List<Text> = [],          // all else that isn't a folder, even a link of the game's
   other_links: Set<Text> = Set(),  // those of `files` that are symbolic links
   folders: Set<Text> = Set(),
-  stored: List<Text> = [],    // the displaced originals
+  stored: List<Text> = [],  // the displaced originals
+  stored_links: Set<Text> = Set(),  // those that are symbolic links
   vacant: Set<Text> = Set(),  // those whose folder is there, with at most our link in their place
   outgoing: List<Text> = [],  // what a killed switch had taken from the game, but not yet deleted
 }
@@ -35,8 +36,10 @@ pub Overlap is Shown {
 }
 
 pub fn Survey.of(game: io.Folder) -> Survey {
+  stored = entries_below(game, originals_folder)
   var survey = Survey {
-    stored: files_below(game, originals_folder),
+    stored: stored.map(entry => entry.name),
+    stored_links: Set.of(stored.filter(entry => entry.stat.kind is :link).map(entry => entry.name)),
     outgoing: files_below(game, outgoing_folder),
   }
 
@@ -88,9 +91,10 @@ fn marked_target(game: io.Folder, link: Str) -> Text? {
 
 // Lists all but the folders in a tree, which may not have been made yet.
 pub fn files_below(game: io.Folder, folder: Str) -> List<Text> {
+  entries_below(game, folder).map(entry => entry.name)
+}
+
+fn entries_below(game: io.Folder, folder: Str) -> List<io.Entry> {
   if not game.exists(folder) { return [] }
-  game
-    .walk(folder, _ => true)
-    .filter(entry => entry.stat.kind is not :folder)
-    .map(entry => entry.name)
+  game.walk(folder, _ => true).filter(entry => entry.stat.kind is not :folder)
 }

@@ -3,7 +3,7 @@ import io
 import ./changes { Changes }
 import ./course { Course }
 import ./layout { Layout }
-import ./moved { checked_survey, is_in_place }
+import ./moved { checked_record, checked_survey, is_in_place }
 import ./names { folders_of, is_inside, key_of, store }
 import ./plan { Plan }
 import ./record { Goal, Record }
@@ -43,7 +43,7 @@ pub fn recover(game: io.Folder) -> Outcome? {
 // Loads the record, and syncs what the last run did, since this one will build on it. Even a run
 // that looks finished may have been killed just before its last sync.
 fn resume(game: io.Folder) -> Record {
-  before = Record.load(game)
+  before = checked_record(game)
   if before.is_finished { game.sync_all([store, ""]) } else { game.sync_tree() }
   before
 }
@@ -104,23 +104,36 @@ fn begun(before: Record, goal: Goal, survey: Survey, plan: Plan) -> Record {
       == (before.made_folders.has(key) or any folder in plan.make_folders { key_of(folder) == key })
   }
 
-  // Wherever the switch stops, the record has each link's folders, but for those left out below.
+  // Wherever the switch stops, the record has the folders of each link and stored original.
   claim every folder: Text {
     result.has_links_in(folder)
-      == ((any link: Text {
-        (survey.links.has(link) or plan.link.has(link)) and is_inside(link, folder)
+      == (not may_seem_moved(folder, survey, plan) and any path: Text {
+        (survey.links.has(path) or plan.link.has(path) or survey.stored.has(path))
+          and is_inside(path, folder)
       })
-        and not (plan.remove_folders.has(folder)
-          and any link in survey.other_links { key_of(link) == key_of(folder) }))
   }
 
   made_folders = before.made_folders.union(Set.of(plan.make_folders.map(key_of)))
-
-  // Once a folder is removed, a link that stood beside it in another case would seem to replace it.
-  aliases = Set.of(survey.other_links.map(key_of))
-  aliased = Set.of(plan.remove_folders.filter(folder => aliases.has(key_of(folder))))
-  link_folders = folders_of(survey.links.keys() + plan.link.keys()).difference(aliased)
+  folders = folders_of(survey.links.keys() + plan.link.keys() + survey.stored)
+  link_folders = folders.difference(seeming_moved(folders, survey, plan))
   Record { goal, made_folders, is_finished: false, link_folders }
+}
+
+// Whether a link that's already there would seem to replace this folder, if the switch were killed.
+// It's either stored under that name, or is beside a folder that's about to be removed.
+spec fn may_seem_moved(folder: Text, survey: Survey, plan: Plan) -> Bool {
+  (any link in survey.stored_links { key_of(link) == key_of(folder) })
+    or (plan.remove_folders.has(folder)
+      and any link in survey.other_links { key_of(link) == key_of(folder) })
+}
+
+fn seeming_moved(folders: Set<Text>, survey: Survey, plan: Plan) -> Set<Text> {
+  claim every folder in folders { result.has(folder) == may_seem_moved(folder, survey, plan) }
+
+  (stored, beside) =
+    (Set.of(survey.stored_links.map(key_of)), Set.of(survey.other_links.map(key_of)))
+  Set.of(folders.keys().filter(folder => stored.has(key_of(folder))))
+    .union(Set.of(plan.remove_folders.filter(folder => beside.has(key_of(folder)))))
 }
 
 // A folder that's no longer wanted is forgotten, since the game may go on to make one of that name.
