@@ -13,17 +13,27 @@ There are none.
 7. A folder that I move and link back never costs an original its place.
 8. `status` names every deployed file that has changed or gone, and no other.
 9. Whatever has become of my mods folder, a restore still works.
+10. A file that my rules leave out never reaches the game, and never hides another mod's file or an original.
+11. No rule can put anything outside the game's folder, or in `.modlayer`.
+12. Whatever my rules were, a killed switch can be finished without the list, and a restore is exact.
 
 ## Other rules
 - The first line of the list ranks highest.
-- A line of the list may start with `+`, which is needed if the mod's name starts with `+`, `-` or `#`. A mod may be listed only once, and a disabled one needn't be installed.
+- A line of the list may start with `+`, which is needed if the mod's name starts with `+`, `-`, `#` or `*`. A mod may be listed only once, and a disabled one needn't be installed.
+- A line that starts with `*` is ignored like a comment, so a rule below it belongs to the mod above it.
+- `/skip` and `/place` are written in lower case, with a space or a tab after them. Spaces around a path are dropped before its final `/` is, so `a /` names a folder that ends in a space.
+- A disabled mod's rules have to be well formed, but its FROMs aren't looked for.
+- A FROM covers everything of its name, in any case. It has to be in the mod, and a file can't be placed at `.`, even if it's skipped or an earlier place takes it. No FROM is found through a symbolic link.
+- A file that loses its name to an earlier place is left out, even if a later place covers it too. A skipped file takes no name.
+- Ranks and clashes go by where files land, but a refusal names a mod's file by its real path. If a mod's places spell a new folder differently, the earliest that brings a file there decides.
+- What's left out causes no refusal. Nor does a folder that can't be read, if the rules leave out whatever it could hold and no FROM is below it.
 - Case is compared by Unicode's simple folding, so `É` is `é`, but `ß` isn't `ss`.
 - A link takes the game's spelling. A new folder takes that of the highest mod that needs it, and keeps it while it exists. If the game has one folder in several cases, a mod's new files all go in one of them, and stay there.
 - A mod's empty folders aren't deployed. A folder that was made for links is removed with them, unless something else is in it. Until that switch has finished, an empty folder that the game makes under its name, in any case, is taken for modlayer's, and goes with it.
 - A deploy is refused, before it changes anything, if:
   - a name is a file in the game or one mod, and a folder in another. A game's link to a folder counts as a file;
   - a mod has two files that differ only in case, or overrides two such files of the game's;
-  - a mod is a symbolic link, or holds one, a pipe, a device, or anything named `.modlayer`;
+  - a mod is a symbolic link, or holds one, a pipe, a device, or anything named `.modlayer`, even if a place would rename it. A folder of that name is let off if the rules leave out all that's in it;
   - the game's folder and the mods folder overlap.
 - Every command refuses a game with another `.modlayer` further down, or with a folder that it can't read. It also refuses one that has modlayer's links but no `.modlayer`. If that was deleted, make an empty one, and a restore then removes the links.
 - A link in place of a folder with mods in it is refused wherever it leads, and whoever made it. That goes for `.modlayer` and the folders of stored originals in it too. If the folder is gone, so is a link of its name in another case. Of several such links, one is named. A `recover` with nothing to finish refuses only a linked `.modlayer`.
