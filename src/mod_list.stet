@@ -1,6 +1,7 @@
 // The player's list, which has a mod on each line, highest rank first.
 //
 //     # A comment
+//     *DLC: A line of Mod Organizer's, which is ignored
 //     Sharp Textures
 //     +Better Sky
 //     -A Disabled Mod
@@ -25,7 +26,7 @@ pub fn enabled_mods(list: Str) -> List<Text> {
   var enabled = List<Text>(), seen = Set<Text>()
   for index, raw_line in list.lines() {
     line = raw_line.trim()
-    if line.is_empty() or line.starts_with("#") { continue }
+    if line.is_empty() or line.starts_with("#") or line.starts_with("*") { continue }
 
     is_disabled = line.starts_with("-")
     name = if is_disabled or line.starts_with("+") { line[1..].trim() } else { line }

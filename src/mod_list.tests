@@ -19,3 +19,7 @@ test "a name can't leave the mods folder" {
 test "a mod has only one rank" {
   expect enabled_mods(each("a\n\na", "a\nb\n-A")) fails BadLine { number: 3, mistake: :repeated }
 }
+
+test "a line that starts with a star is ignored" {
+  expect enabled_mods("*DLC: Dawn\na\n  *DLC: Dawn\n*\n+*b\n-*c") == ["a", "*b"]
+}
