@@ -952,3 +952,60 @@ test "a game that an earlier build deployed has no changed files until it's depl
       == "Sharp/data/sky.DDS has changed since it was deployed.\n{change_advice}Deployed: Sharp\n"
   })
 }
+
+test "a skipped file hides nothing, and is named only if it was linked" with scenarios {
+  with_game(() => {
+    _ = output_of("deploy game mods both")
+    write_file("list", "/skip **/sea.*\nSharp\n  /skip DATA/sky.dds\nRetro")
+    write_file("mods/Sharp/data/sky.DDS", "patched")
+    expect output_of("deploy game mods list")
+      == "Sharp/data/sky.DDS has changed since it was deployed.\n{change_advice}"
+        + "Links: 1 made, 2 removed. Originals: 0 stored, 1 put back.\n{sharp_over_retro}"
+    expect visible_game()[1..3] == ["Data/Sea.dds = game sea", "Data/Sky.dds -> retro sky"]
+
+    write_file("mods/Sharp/data/sky.DDS", "patched again")
+    remove_file("mods/Retro/DATA/SEA.DDS")
+    expect output_of("status game") == sharp_over_retro
+  })
+}
+
+// Each of these gets a mod refused, unless it's left out.
+type Clutter = link | twins | store_file | full_store | empty_store | locked
+
+fn Clutter.add_in(self, folder: Str) {
+  main_host().run_function(() => {
+    top = io.Folder.open_or_create(system.any_path(folder))
+    match self {
+      :link => file_details.make_symlink_below(top, "link", "elsewhere")
+      :twins => for name in ["a", "A"] { top.save(name, "") }
+      :store_file => top.save(".MODLAYER", "")
+      :full_store => {
+        top.make_folders(".modlayer")
+        top.save(".modlayer/record.json", "")
+      }
+      :empty_store => top.make_folders(".modlayer/originals")
+      :locked => file_details.chmod(system.any_path(folder), 0)
+    }
+  })
+}
+
+test "what's left out causes no refusal" with scenarios {
+  with_game(() => {
+    each(Clutter.all).add_in("mods/Sharp/Extra")
+    expect run_command("deploy game mods both").exit_code == 1
+
+    rule = each("/skip extra", "/skip extra/*", "/skip **/e*a/**/*")
+    write_file("list", "Sharp\n{rule}\nRetro")
+    expect output_of("report game mods list") == report_of_both
+    _ = output_of("deploy game mods list")
+    expect visible_game() == with_both
+  })
+}
+
+test "a mod's .modlayer is let off once all that's in it is skipped" with scenarios {
+  with_game(() => {
+    Clutter.full_store.add_in("mods/Sharp")
+    write_file("list", "/skip **/*.json\nSharp\nRetro")
+    expect output_of("report game mods list") == report_of_both
+  })
+}

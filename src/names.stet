@@ -57,6 +57,15 @@ pub fn join(folder: Str, name: Str) -> Text {
   if folder.is_empty() { "{name}" } else { "{folder}/{name}" }
 }
 
+// Returns a path as far as its first part that's the store's name in any case, if it has one.
+pub fn up_to_store(path: Str) -> Text? {
+  key = key_of(path)
+  if not key.contains(store) { return none }
+
+  depth = try key.split('/').list().find(store)
+  path.split('/').list()[..depth + 1].join("/")
+}
+
 // Whether `folder`, which isn't the top, leads to `path`.
 pub spec fn is_inside(path: Str, folder: Str) -> Bool {
   0 < folder.size < path.size and path[folder.size] == '/' and path.starts_with(folder)
@@ -97,3 +106,4 @@ expect parent_of("a/b/c") == "a/b" and parent_of("a") == ""
 expect last_name_of("a/b/c") == "c" and last_name_of("a") == "a"
 expect join("", "a") == "a" and join("a", "b") == "a/b"
 expect folders_above("a/b/c") == ["a/b", "a"] and folders_above("a").is_empty()
+expect up_to_store("a/.ModLayer/b") == "a/.ModLayer" and up_to_store("a.modlayer/b") is none
