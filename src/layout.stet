@@ -80,7 +80,7 @@ pub fn Layout.of(
   Layout { links, homes, folders }
 }
 
-// Each winner has one link, at its own path in some case, to its own file, and there are no others.
+// Each winner has one link, where it lands in some case, to its own file, and there are no others.
 pub spec fn are_links_for(
   links: Map<Text, Text>,
   winners: Map<Text, Source>,
@@ -170,7 +170,7 @@ fn links_for(
     path = if files.get(key) is some([original]) {
       homes.get(original) else original
     } else {
-      speller.file(winner.path)
+      speller.file(winner.in_game())
     }
 
     prove not is_keyed or has_key(path, key)

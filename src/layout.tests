@@ -1,4 +1,5 @@
 import ./ranking { Mod }
+import ./samples { placed_mod, plain_mod }
 
 fn layout_of(survey: Survey, mods: [Mod], made: [Text] = []) -> Layout {
   Layout.of(survey, Originals.of(survey, Set.of(made)), "/mods", ranking.winners(mods))
@@ -6,20 +7,21 @@ fn layout_of(survey: Survey, mods: [Mod], made: [Text] = []) -> Layout {
 
 test "a link takes the game's spelling" {
   survey = Survey { files: ["Data/Sky"], folders: Set.of(["Data"]) }
-  layout = layout_of(survey, [Mod("A", ["DATA/sky", "data/New"])])
+  layout = layout_of(survey, [plain_mod("A", ["DATA/sky", "data/New"])])
   expect layout.links
     == Map.of_pairs([("Data/Sky", "/mods/A/DATA/sky"), ("Data/New", "/mods/A/data/New")])
   expect layout.folders.keys() == ["Data"]
 }
 
 test "mods share a new folder, however they spell it" {
-  layout = layout_of(Survey {}, [Mod("A", ["Maps/Big/a"]), Mod("B", ["maps/big/b"])])
+  layout = layout_of(Survey {}, [plain_mod("A", ["Maps/Big/a"]), plain_mod("B", ["maps/big/b"])])
   expect layout.links.keys() == ["Maps/Big/a", "Maps/Big/b"]
 }
 
 test "a folder that we made keeps its spelling when a higher mod arrives" {
   survey = Survey { folders: Set.of(["maps"]), links: Map.of_pairs([("maps/b", "/mods/B/maps/b")]) }
-  layout = layout_of(survey, [Mod("A", ["Maps/a"]), Mod("B", ["maps/b"])], made: ["maps"])
+  layout =
+    layout_of(survey, [plain_mod("A", ["Maps/a"]), plain_mod("B", ["maps/b"])], made: ["maps"])
   expect layout.links.keys() == ["maps/a", "maps/b"]
 }
 
@@ -32,7 +34,7 @@ test "a link stays where it is when an update adds its folder in another case" {
     stored: ["{other}/sky"],
   }
 
-  expect layout_of(survey, [Mod("A", [link, "DATA/sky"])], made: ["data/made"]).links
+  expect layout_of(survey, [plain_mod("A", [link, "DATA/sky"])], made: ["data/made"]).links
     == survey.links
 }
 
@@ -47,7 +49,7 @@ test "an original follows a folder whose case an update changed" {
 }
 
 test "a path can't be both a file and a folder" {
-  (file, folder) = (Mod("A", ["x"]), Mod("B", ["X/y"]))
+  (file, folder) = (plain_mod("A", ["x"]), plain_mod("B", ["X/y"]))
   expect layout_of(Survey {}, each([file, folder], [folder, file])) fails Clash.file_and_folder(
     "A/x",
     "B/X/y",
@@ -64,6 +66,16 @@ test "a path can't be both a file and a folder" {
 
 test "two of the game's files that differ in case only matter if a mod overrides them" {
   survey = Survey { files: ["README", "readme"] }
-  expect layout_of(survey, [Mod("A", ["x"])]).links.keys() == ["x"]
-  expect layout_of(survey, [Mod("A", ["Readme"])]) fails Clash.twins("README", "readme")
+  expect layout_of(survey, [plain_mod("A", ["x"])]).links.keys() == ["x"]
+  expect layout_of(survey, [plain_mod("A", ["Readme"])]) fails Clash.twins("README", "readme")
+}
+
+test "a placed file is linked where it lands, and the game's spelling comes first" {
+  survey = Survey { files: ["core"], folders: Set.of(["Data"]) }
+  expect layout_of(survey, [placed_mod("A", "core/x", "DATA/New/Y")]).links
+    == Map.of_pairs([("Data/New/Y", "/mods/A/core/x")])
+  expect layout_of(survey, [placed_mod("A", "x", "data")]) fails Clash.file_and_folder(
+    "A/x",
+    "Data",
+  )
 }

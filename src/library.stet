@@ -3,7 +3,7 @@ import io
 import system
 import ./mod_list { Listed }
 import ./names { key_of, up_to_store }
-import ./ranking { Mod, Stamp }
+import ./ranking { Mod, Source, Stamp }
 import ./rules { Rules }
 
 pub table Flaw | message: Str {
@@ -36,16 +36,16 @@ fn folder_for(name: Str, installed: [Text]) -> Text {
 }
 
 fn read_mod(library: io.Folder, name: Str, rules: Rules) -> Mod {
-  var stamps = Map<Text, Stamp>()
+  var sources = List<Source>()
   for entry in library.walk(name, folder => rules.may_keep_below(folder)) {
     if entry.stat.kind is :folder {
       refuse_empty_store(library, name, entry.name, rules)
     } else if not rules.is_skipped(entry.name) {
-      stamps[entry.name] = checked_stamp(name, entry)
+      sources.push(Source { mod: name, path: entry.name, stamp: checked_stamp(name, entry) })
     }
   }
 
-  Mod(name, stamps.keys(), stamps)
+  Mod(name, sources)
 }
 
 fn checked_stamp(mod: Str, entry: io.Entry) -> Stamp {

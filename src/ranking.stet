@@ -9,15 +9,19 @@ pub fn Stamp.new(size: Int, modified: FileTime) -> Stamp {
   Stamp { size, seconds: modified.seconds, nanos: modified.subsecond_nanos }
 }
 
-pub type Mod {
-  pub readonly name: Text,
-  pub readonly files: Map<Text, Text>,    // each path as the mod spells it, by its key
-  pub readonly stamps: Map<Text, Stamp>,  // by path
-}
-  claim every key, path in @files { has_key(path, key) }
+// `files` has those that aren't left out, each by the key of the path that it lands at.
+pub type Mod { pub readonly name: Text, pub readonly files: Map<Text, Source> }
+  claim every key, file in @files { file.mod == @name and has_key(file.in_game(), key) }
 
-// A file of a mod. `path` is below the mod's own folder. Older builds saved no stamp.
-pub data Source { mod: Text, path: Text, stamp: Stamp? = none }
+// A file of a mod.
+pub data Source {
+  mod: Text,
+  path: Text,               // below the mod's own folder
+  stamp: Stamp? = none,     // older builds saved none
+  placed_at: Text? = none,  // below the game's folder, if a rule gave it another path there
+}
+
+pub fn Source.in_game(self) -> Str { @placed_at else @path }
 
 pub fn Source.in_library(self) -> Text { "{@mod}/{@path}" }
 
@@ -29,34 +33,40 @@ pub SuppliedTwice is Shown {
   }
 }
 
-pub fn Mod.new(name: Str, paths: [Text], take stamps: Map<Text, Stamp> = Map()) -> Mod {
-  claim fails == any at, path in paths {
-    any earlier in paths[..at] { is_same_name(earlier, path) }
+pub fn Mod.new(name: Str, sources: [Source]) -> Mod {
+  proved require every source in sources { source.mod == name }
+  claim fails == any at, source in sources {
+    any earlier in sources[..at] { is_same_name(earlier.in_game(), source.in_game()) }
   }
 
   claim if succeeds { result.name == name }
   claim if succeeds {
-    every path in paths { result.files.get(key_of(path)) == path }
+    every source in sources { result.files.get(key_of(source.in_game())) == source }
   }
 
   claim if succeeds {
-    every _, path in result.files { paths.has(path) }
+    every _, file in result.files { sources.has(file) }
   }
 
-  var files = Map<Text, Text>()
-  for at, path in paths {
-    invariant every key, earlier in files { has_key(earlier, key) and paths[..at].has(earlier) }
+  var files = Map<Text, Source>()
+  for at, source in sources {
+    invariant every key, earlier in files {
+      has_key(earlier.in_game(), key) and sources[..at].has(earlier)
+    }
 
-    key = key_of(path)
-    if files.get(key) is some(first) { fail SuppliedTwice { mod: name, first, second: path } }
-    files[key] = path
+    key = key_of(source.in_game())
+    if files.get(key) is some(first) {
+      fail SuppliedTwice { mod: name, first: first.path, second: source.path }
+    }
+
+    files[key] = source
   }
 
-  Mod { name, files, stamps }
+  Mod { name, files }
 }
 
 pub spec fn are_by_key(winners: Map<Text, Source>) -> Bool {
-  every key, winner in winners { has_key(winner.path, key) }
+  every key, winner in winners { has_key(winner.in_game(), key) }
 }
 
 // Returns the winning file for each key. `mods` are the enabled ones, highest rank first.
@@ -75,16 +85,14 @@ pub fn winners(mods: [Mod]) -> Map<Text, Source> {
 
   var won = Map<Text, Source>()
   for rank, mod in mods {
-    for key, path in mod.files {
+    for key, file in mod.files {
       invariant every higher in 0..rank {
         every done, _ in mods[higher].files { won.has(done) }
       }
 
       invariant every done, _ in mod.files { _rest.has(done) or won.has(done) }
 
-      if not won.has(key) {
-        won[key] = Source { mod: mod.name, path, stamp: mod.stamps.get(path) }
-      }
+      if not won.has(key) { won[key] = file }
     }
   }
 
@@ -94,7 +102,6 @@ pub fn winners(mods: [Mod]) -> Map<Text, Source> {
 pub spec fn wins_at(mods: [Mod], rank: Int, key: Text, winner: Source) -> Bool {
   0 <= rank < mods.size
     and winner.mod == mods[rank].name
-    and mods[rank].files.get(key) == winner.path
-    and mods[rank].stamps.get(winner.path) == winner.stamp
+    and mods[rank].files.get(key) == winner
     and every higher in 0..rank { not mods[higher].files.has(key) }
 }

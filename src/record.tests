@@ -53,3 +53,12 @@ test "a record that an earlier build saved can be read" {
     is_finished: false,
   }
 }
+
+test "a file that was deployed before there were rules lands at its own path" {
+  game = game_with_store([])
+  sky = `{"mod":"A","path":"Maps/Sky","stamp":{"size":1,"seconds":2,"nanos":3}}`
+  goal = `{"library":"/mods","mods":["A"],"winners":{"maps/sky":` + sky + `}}`
+  rest = `"made_folders":[],"is_finished":true,"link_folders":["Maps"]`
+  game.save(record_file, `{"goal":` + goal + "," + rest + `}`)
+  expect Record.load(game).goal.winners["maps/sky"].in_game() == "Maps/Sky"
+}

@@ -22,7 +22,7 @@ pub fn overrides(mods: [Mod], originals: Originals) -> Text {
 fn contests_of(mods: [Mod], originals: Originals) -> List<Contest> {
   var contests = Map<Text, Contest>()
   for key, winner in winners(mods) {
-    contests[key] = Contest { path: winner.path, suppliers: [winner.mod] }
+    contests[key] = Contest { path: winner.in_game(), suppliers: [winner.mod] }
   }
 
   for mod in mods {
