@@ -1,10 +1,10 @@
 // Reads the mods folder, which has a folder for each mod.
 import io
 import system
-import ./mod_list { Listed }
+import ./mod_list { BadLine, Listed }
 import ./names { key_of, up_to_store }
 import ./ranking { Mod, Source, Stamp }
-import ./rules { Rules }
+import ./rules { Landing, Place, Rules }
 
 pub table Flaw | message: Str {
   missing      | "there's no such mod"
@@ -36,32 +36,53 @@ fn folder_for(name: Str, installed: [Text]) -> Text {
 }
 
 fn read_mod(library: io.Folder, name: Str, rules: Rules) -> Mod {
-  var sources = List<Source>()
-  for entry in library.walk(name, folder => rules.may_keep_below(folder)) {
+  entries = library.walk(name, folder => rules.needs_listing(folder))
+  refuse_bad_places(rules.places, entries)
+
+  var files = Map<Text, io.Stat>()
+  for entry in entries {
     if entry.stat.kind is :folder {
       refuse_empty_store(library, name, entry.name, rules)
-    } else if not rules.is_skipped(entry.name) {
-      sources.push(Source { mod: name, path: entry.name, stamp: checked_stamp(name, entry) })
+    } else {
+      files[entry.name] = entry.stat
     }
   }
 
-  Mod(name, sources)
+  Mod(
+    name,
+    rules.arrange(files.keys()).map(landing => checked_source(name, landing, files[landing.path])),
+  )
 }
 
-fn checked_stamp(mod: Str, entry: io.Entry) -> Stamp {
-  if up_to_store(entry.name) is some(store) {
-    fail BadMod { path: "{mod}/{store}", flaw: :reserved }
+fn refuse_bad_places(places: [Place], entries: [io.Entry]) {
+  if places.is_empty() { return }
+
+  by_key = entries.group_by(entry => key_of(entry.name))
+  for place in places {
+    if place.from.is_empty() { continue }
+
+    found = by_key.get(place.from) else fail BadLine { number: place.line, mistake: :not_in_mod }
+    if place.to.is_empty() and found.any(entry => entry.stat.kind is not :folder) {
+      fail BadLine { number: place.line, mistake: :file_at_top }
+    }
   }
+}
+
+fn checked_source(mod: Str, landing: Landing, stat: io.Stat) -> Source {
+  path = landing.path
+  if up_to_store(path) is some(store) { fail BadMod { path: "{mod}/{store}", flaw: :reserved } }
 
   // A link in a downloaded mod could lead the game to any of the player's files.
-  if entry.stat.kind is not :file { fail BadMod { path: "{mod}/{entry.name}", flaw: :not_file } }
-  Stamp(entry.stat.size, entry.stat.modified)
+  if stat.kind is not :file { fail BadMod { path: "{mod}/{path}", flaw: :not_file } }
+
+  placed_at: Text? = if landing.in_game == path { none } else { landing.in_game }
+  Source { mod, path, stamp: Stamp(stat.size, stat.modified), placed_at }
 }
 
 // A folder that has anything in it is judged by that, since the rules may leave it all out.
 fn refuse_empty_store(library: io.Folder, mod: Str, folder: Str, rules: Rules) {
   store = up_to_store(folder) else return
-  if rules.may_keep_below(folder) and library.list_names("{mod}/{folder}").is_empty() {
+  if rules.keeps_folder(folder) and library.list_names("{mod}/{folder}").is_empty() {
     fail BadMod { path: "{mod}/{store}", flaw: :reserved }
   }
 }

@@ -994,7 +994,13 @@ test "what's left out causes no refusal" with scenarios {
     each(Clutter.all).add_in("mods/Sharp/Extra")
     expect run_command("deploy game mods both").exit_code == 1
 
-    rule = each("/skip extra", "/skip extra/*", "/skip **/e*a/**/*")
+    rule = each(
+      "/skip extra",
+      "/skip extra/*",
+      "/skip **/e*a/**/*",
+      "/place data -> data",
+      "/place extra -> a\n/place . -> .\n/skip extra",
+    )
     write_file("list", "Sharp\n{rule}\nRetro")
     expect output_of("report game mods list") == report_of_both
     _ = output_of("deploy game mods list")
@@ -1007,5 +1013,50 @@ test "a mod's .modlayer is let off once all that's in it is skipped" with scenar
     Clutter.full_store.add_in("mods/Sharp")
     write_file("list", "/skip **/*.json\nSharp\nRetro")
     expect output_of("report game mods list") == report_of_both
+  })
+}
+
+test "what loses its name to an earlier place causes no refusal" with scenarios {
+  with_game(() => {
+    for clutter in [Clutter.link, Clutter.twins] { clutter.add_in("mods/Sharp/Odd") }
+    for name in ["a", "link"] { write_file("mods/Sharp/Plain/{name}", "plain") }
+    write_file("list", "Sharp\n/place odd -> New\n/place plain -> New")
+    expect run_command("deploy game mods list")
+      == refusal(`"Sharp/Odd/link": a mod may hold only regular files and folders`)
+
+    write_file("list", "Sharp\n/place plain -> New\n/place odd -> New")
+    _ = output_of("deploy game mods list")
+    expect tree("game/New") == ["a -> plain", "link -> plain"]
+  })
+}
+
+test "a FROM that can't be placed is refused, even if it would be left out" with scenarios {
+  with_game(() => {
+    main_host().run_function(() => file_details.make_symlink("/here/mods/Retro", "mods/Sharp/to"))
+    absent = "the mod has no such file or folder to place"
+    (place, message) = each(
+      ("dat -> a", absent),
+      ("data/* -> a", absent),
+      ("to/DATA -> a", absent),
+      ("data/trees/oak.nif -> .", "a file needs its whole new path, and can't be placed at ."),
+    )
+    rules = "{each("", "/skip *", "/place . -> a")}\n/place {place}"
+    write_file("list", "Sharp\n{rules}")
+    before = tree("game")
+    for command in ["deploy", "preview", "report"] {
+      expect run_command("{command} game mods list") == refusal("line 3 of the list: {message}")
+    }
+
+    expect tree("game") == before
+    write_file("list", "Retro\n-Sharp\n{rules}")
+    expect output_of("report game mods list") == output_of("report game mods retro")
+  })
+}
+
+test "a FROM may be empty, or inside what's skipped" with scenarios {
+  with_game(() => {
+    Addition.empty_folder.add_at("mods", "Sharp/Empty")
+    write_file("list", "Sharp\n/skip data\n/place data/trees/oak.nif -> a\n/place empty -> .")
+    expect output_of("preview game mods list") == "Nothing needs to change.\n"
   })
 }

@@ -4,19 +4,24 @@
 //     *DLC: A line of Mod Organizer's, which is ignored
 //     /skip meta.ini
 //     Sharp Textures
+//       /place 00 Core -> Data
 //       /skip **/*.psd
 //     +Better Sky
 //     -A Disabled Mod
 import system
-import ./names { key_of }
+import ./names { key_of, up_to_store }
 import ./pattern { Pattern }
-import ./rules { Rules }
+import ./rules { Place, Rules }
 
 pub table Mistake | message: Str {
   not_a_name      | "expected the name of one folder"
   repeated        | "this mod is already in the list"
-  unknown_rule    | "expected /skip PATTERN"
+  unknown_rule    | "expected /skip PATTERN or /place FROM -> TO"
   bad_path        | "a path can't start with /, or have a part that's empty, . or .."
+  no_mod          | "a place has to be below its mod"
+  reserved        | "the name .modlayer is modlayer's own"
+  not_in_mod      | "the mod has no such file or folder to place"
+  file_at_top     | "a file needs its whole new path, and can't be placed at ."
 }
 
 pub data BadLine { number: Int, mistake: Mistake }
@@ -38,7 +43,8 @@ pub fn enabled_mods(list: Str) -> List<Listed> {
 
     if line.starts_with("/") {
       edit rules = if mods.is_empty() { for_all } else { mods[mods.size - 1].rules }
-      rules.skips.push(parse_rule(line) catch mistake { fail BadLine { number, mistake } })
+      add_rule(edit rules, line, number) catch mistake { fail BadLine { number, mistake } }
+      if not for_all.places.is_empty() { fail BadLine { number, mistake: :no_mod } }
       continue
     }
 
@@ -55,12 +61,24 @@ pub fn enabled_mods(list: Str) -> List<Listed> {
   mods
 }
 
-fn parse_rule(line: Str) -> Pattern {
+fn add_rule(edit rules: Rules, line: Str, number: Int) {
   word_end = line.find_in(ascii_set(" \t")) else line.size
   match line[..word_end] {
-    "/skip" => Pattern(parse_path(line[word_end..]))
+    "/skip" => rules.skips.push(Pattern(parse_path(line[word_end..])))
+    "/place" => rules.places.push(parse_place(line[word_end..], number))
     else => fail Mistake.unknown_rule
   }
+}
+
+fn parse_place(written: Str, line: Int) -> Place {
+  (from, some(to)) = written.cut_text(" -> ") else fail Mistake.unknown_rule
+  place = Place { line, from: key_of(parse_path_or_top(from)), to: parse_path_or_top(to) }
+  if up_to_store(place.to) is not none { fail Mistake.reserved }
+  place
+}
+
+fn parse_path_or_top(written: Str) -> Text {
+  if written.trim() is "." | "./" { "" } else { parse_path(written) }
 }
 
 fn parse_path(written: Str) -> Text {

@@ -46,3 +46,34 @@ test "a pattern stays in the mod" {
   pattern = each(bad_paths + [".", "./"])
   expect enabled_mods("-A\n/skip {pattern}") fails BadLine { number: 2, mistake: :bad_path }
 }
+
+test "a place splits at its first arrow" {
+  (written, from, to) = each(
+    ("10 Dark -> Data", "10 dark", "Data"),
+    ("  a/B/   ->   C/d/ ", "a/b", "C/d"),
+    (". -> ./", "", ""),
+    ("a->b -> c -> *", "a->b", "c -> *"),
+    (".modlayer -> a.modlayer/.modlayer2", ".modlayer", "a.modlayer/.modlayer2"),
+  )
+  expect enabled_mods("A\n/place {written}")[0].rules.places == [Place { line: 2, from, to }]
+}
+
+test "a place needs both of its paths" {
+  rest = each("", " a", " a ->", " a -> ", " -> b", "  -> b", " a->b", " -> a -> b", "a -> b")
+  expect enabled_mods("-A\n/place{rest}") fails BadLine { number: 2, mistake: :unknown_rule }
+}
+
+test "a place needs a mod" {
+  expect enabled_mods("*DLC\n/place a -> b\nA") fails BadLine { number: 2, mistake: :no_mod }
+}
+
+test "a place stays in the mod and the game" {
+  path = each(bad_paths)
+  rule = each("/place {path} -> a", "/place a -> {path}")
+  expect enabled_mods("-A\n{rule}") fails BadLine { number: 2, mistake: :bad_path }
+}
+
+test "a place stays out of any store" {
+  to = each(".modlayer", ".ModLayer/originals", "a/.MODLAYER/", "a/.modlayer/b")
+  expect enabled_mods("-A\n/place a -> {to}") fails BadLine { number: 2, mistake: :reserved }
+}

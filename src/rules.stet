@@ -53,7 +53,7 @@ fn Place.destination(self, path: Str) -> Text {
   join(@to, rest)
 }
 
-pub fn Rules.is_skipped(self, path: Str) -> Bool {
+fn Rules.is_skipped(self, path: Str) -> Bool {
   if @skips.is_empty() { return false }
 
   key = key_of(path)
@@ -61,8 +61,15 @@ pub fn Rules.is_skipped(self, path: Str) -> Bool {
   @skips.any(pattern => pattern.covers(keys))
 }
 
-// Whether a file in this folder, or further down, could reach the game.
-pub fn Rules.may_keep_below(self, folder: Str) -> Bool {
+// Whether a folder is covered by a place, if there are any, and isn't wholly skipped.
+pub fn Rules.keeps_folder(self, folder: Str) -> Bool {
   // Only a pattern that matches every name matches an empty one.
-  not @is_skipped("{folder}/")
+  @landing_of("{folder}/") is not none
+}
+
+// Whether a folder could hold a FROM, or a file that reaches the game.
+pub fn Rules.needs_listing(self, folder: Str) -> Bool {
+  key = key_of(folder)
+  @keeps_folder(folder)
+    or @places.any(place => place.from != key and is_at_or_below(place.from, key))
 }
