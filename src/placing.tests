@@ -1,0 +1,193 @@
+// Runs the real main on mods that aren't laid out like the game.
+import io
+import server/scenarios { kill, main_host, remove_file, run_command, write_file }
+import ./machine { change_advice, interrupt, output_of, tree, visible_game }
+import ./main
+
+const dark_list = """
+  /skip meta.ini
+  /skip **/*.psd
+  *DLC: Dawn
+  Sharp
+    /place 10 dark -> Data
+    /place 00 Core/ -> Data
+    /skip 00 Core/sea.dds
+  Retro
+  -Old
+    /place nowhere -> Data
+    /skip *
+  +Shade
+    /place Shade64.dll -> bin/dxgi.dll
+    /place . -> bin
+
+  """
+
+// Each file holds its own path, below "game" or "mods".
+fn write_files(paths: [Str]) {
+  for path in paths { write_file(path, path["game/".size..]) }
+}
+
+fn with_options(scene: fn()) {
+  scenarios.run(main.main, autostart: false, () => {
+    write_files([
+      "game/Game.exe",
+      "game/Data/Sky.dds",
+      "game/Data/Sea.dds",
+      "mods/Sharp/meta.ini",
+      "mods/Sharp/fomod/info.xml",
+      "mods/Sharp/00 Core/sky.dds",
+      "mods/Sharp/00 Core/sea.dds",
+      "mods/Sharp/00 Core/art/sky.PSD",
+      "mods/Sharp/10 Dark/SKY.dds",
+      "mods/Sharp/20 Bright/sky.dds",
+      "mods/Retro/meta.ini",
+      "mods/Retro/cover.psd",
+      "mods/Retro/DATA/SKY.DDS",
+      "mods/Retro/DATA/SEA.DDS",
+      "mods/Shade/Meta.ini",
+      "mods/Shade/Shade64.dll",
+      "mods/Shade/shade.ini",
+    ])
+    write_file("dark", dark_list)
+    write_file("bright", dark_list.replace("10 dark", "20 Bright"))
+    scene()
+  })
+}
+
+const with_dark: List<Text> = [
+  "Data/",
+  "Data/Sea.dds -> Retro/DATA/SEA.DDS",
+  "Data/Sky.dds -> Sharp/10 Dark/SKY.dds",
+  "Game.exe = Game.exe",
+  "bin/",
+  "bin/dxgi.dll -> Shade/Shade64.dll",
+  "bin/shade.ini -> Shade/shade.ini",
+]
+
+const deployed = "Deployed: Sharp > Retro > Shade\n"
+
+const dark_report = """
+  Rank  Mod    Files  Wins
+     1  Sharp      1     1
+     2  Retro      2     1
+     3  Shade      2     2
+
+  Winner  Overrides  Files
+  Sharp   Retro          1
+  Sharp   (game)         1
+  Retro   (game)         1
+
+  Path          Winner > overridden
+  DATA/SEA.DDS  Retro > (game)
+  Data/SKY.dds  Sharp > Retro > (game)
+
+  """
+
+test "the report and the preview show each path as placed" with scenarios {
+  with_options(() => {
+    expect output_of("report game mods dark") == dark_report
+    expect output_of("preview game mods dark") == """
+      make bin/
+      store Data/Sea.dds
+      store Data/Sky.dds
+      link Data/Sky.dds -> /here/mods/Sharp/10 Dark/SKY.dds
+      link Data/Sea.dds -> /here/mods/Retro/DATA/SEA.DDS
+      link bin/dxgi.dll -> /here/mods/Shade/Shade64.dll
+      link bin/shade.ini -> /here/mods/Shade/shade.ini
+
+      """
+  })
+}
+
+test "a bad rule is named, and changes nothing" with scenarios {
+  with_options(() => {
+    _ = output_of("deploy game mods dark")
+    before = tree("game")
+    (list, line) = each(
+      ("Retro\n  /place DATA -> .ModLayer/originals/Data\n", 2),
+      ("Sharp\n  /place 00 Core -> Data\n  /place 10 Dar -> Data\n", 3),
+    )
+    write_file("bad", list)
+    outcome = run_command("deploy game mods bad")
+    expect (outcome.exit_code, outcome.stdout) == (1, "")
+    expect outcome.stderr.starts_with("modlayer: line {line} of the list: ")
+    expect tree("game") == before
+  })
+}
+
+// A link's Stat tells it from one that was made again.
+fn links_but_the_sky() -> List<io.Stat?> {
+  main_host().run_function(() => {
+    game = io.Folder.open_to_read("game")
+    ["Data/Sea.dds", "bin/dxgi.dll", "bin/shade.ini"].map(link => game.stat(link))
+  })
+}
+
+test "placed files are deployed, named by their real paths, switched and removed" with scenarios {
+  with_options(() => {
+    original = tree("game")
+    expect output_of("deploy game mods dark")
+      == "Links: 4 made, 0 removed. Originals: 2 stored, 0 put back.\n{deployed}"
+    expect visible_game() == with_dark
+
+    for path in [
+      "Sharp/10 Dark/SKY.dds",
+      "Sharp/00 Core/sky.dds",
+      "Sharp/00 Core/sea.dds",
+      "Shade/Shade64.dll",
+    ] {
+      write_file("mods/{path}", "edited")
+    }
+
+    notices = "Shade/Shade64.dll has changed since it was deployed.\n"
+      + "Sharp/10 Dark/SKY.dds has changed since it was deployed.\n{change_advice}"
+    expect output_of("status game") == notices + deployed
+
+    others = links_but_the_sky()
+    expect output_of("deploy game mods bright")
+      == "{notices}Links: 1 made, 1 removed. Originals: 0 stored, 0 put back.\n{deployed}"
+    expect visible_game().has("Data/Sky.dds -> Sharp/20 Bright/sky.dds")
+    expect links_but_the_sky() == others
+
+    expect output_of("restore game")
+      == "Links: 0 made, 4 removed. Originals: 0 stored, 2 put back.\nNo mods are deployed.\n"
+    expect tree("game") == original
+  })
+}
+
+test "skipped twins, clashes and stores don't stop a deploy" with scenarios {
+  with_options(() => {
+    write_files([
+      "game/Data/docs", "mods/Quest/v2/ReadMe.TXT", "mods/Quest/v2/README.txt",
+      "mods/Quest/v2/Text/en.txt", "mods/Quest/v2/a.esp", "mods/Quest/v2/Docs/map.png",
+      "mods/Quest/.modlayer/record.json",
+    ])
+    write_file("list", "Quest\n/skip v2/*.txt\n/place V2 -> data\n/skip */docs/\n/skip a.esp\n")
+    expect output_of("deploy game mods list")
+      == "Links: 2 made, 0 removed. Originals: 0 stored, 0 put back.\nDeployed: Quest\n"
+    expect visible_game().filter(line => line.contains(" -> "))
+      == ["Data/Text/en.txt -> Quest/v2/Text/en.txt", "Data/a.esp -> Quest/v2/a.esp"]
+  })
+}
+
+test "a killed change of rules can be finished without the list" with scenarios {
+  with_options(() => {
+    original = tree("game")
+
+    // The switch turns a folder into a file, and moves a file from one original's place to
+    // another's.
+    write_file("list", "Shade\n/place . -> bin/dxgi.dll\nRetro\n/place data/sea.dds -> game.exe")
+    _ = output_of("deploy game mods list")
+    before = visible_game()
+    operation = each(1..=500)
+    was_killed = interrupt("deploy game mods dark", operation, kill)
+    if operation == 500 { expect not was_killed }
+
+    remove_file("dark")
+    had_begun = not output_of("status game").starts_with("Deployed: Shade > Retro")
+    _ = output_of("recover game")
+    expect visible_game() == if had_begun { with_dark } else { before }
+    _ = output_of("restore game")
+    expect tree("game") == original
+  })
+}
