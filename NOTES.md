@@ -24,6 +24,7 @@ There are none.
 - `/skip` and `/place` are written in lower case, with a space or a tab after them. Spaces around a path are dropped before its final `/` is, so `a /` names a folder that ends in a space.
 - A disabled mod's rules have to be well formed, but its FROMs aren't looked for.
 - A FROM covers everything of its name, in any case. It has to be in the mod, and a file can't be placed at `.`, even if it's skipped or an earlier place takes it. No FROM is found through a symbolic link.
+- An enabled mod's TO is refused, with its line, if a name in it has a NUL or more than 255 bytes. Such a switch could never be finished.
 - A file that loses its name to an earlier place is left out, even if a later place covers it too. A skipped file takes no name.
 - Ranks and clashes go by where files land, but a refusal names a mod's file by its real path. If a mod's places spell a new folder differently, the earliest that brings a file there decides.
 - What's left out causes no refusal. Nor does a folder that can't be read, if the rules leave out whatever it could hold and no FROM is below it.

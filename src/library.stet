@@ -6,6 +6,8 @@ import ./names { key_of, up_to_store }
 import ./ranking { Mod, Source, Stamp }
 import ./rules { Landing, Place, Rules }
 
+const max_name_bytes = 255  // Linux's NAME_MAX
+
 pub table Flaw | message: Str {
   missing      | "there's no such mod"
   ambiguous    | "several mods have this name, in different cases"
@@ -59,6 +61,11 @@ fn refuse_bad_places(places: [Place], entries: [io.Entry]) {
 
   by_key = entries.group_by(entry => key_of(entry.name))
   for place in places {
+    // Otherwise the switch would stop halfway, and could never be finished.
+    if not place.to.split('/').all(name => is_possible_name(name)) {
+      fail BadLine { number: place.line, mistake: :impossible_name }
+    }
+
     if place.from.is_empty() { continue }
 
     found = by_key.get(place.from) else fail BadLine { number: place.line, mistake: :not_in_mod }
@@ -66,6 +73,10 @@ fn refuse_bad_places(places: [Place], entries: [io.Entry]) {
       fail BadLine { number: place.line, mistake: :file_at_top }
     }
   }
+}
+
+fn is_possible_name(name: Str) -> Bool {
+  not name.has(0) and system.raw_name_bytes(name).size <= max_name_bytes
 }
 
 fn checked_source(mod: Str, landing: Landing, stat: io.Stat) -> Source {

@@ -22,6 +22,7 @@ pub table Mistake | message: Str {
   reserved        | "the name .modlayer is modlayer's own"
   not_in_mod      | "the mod has no such file or folder to place"
   file_at_top     | "a file needs its whole new path, and can't be placed at ."
+  impossible_name | "Linux allows no name that has a NUL or more than 255 bytes"
 }
 
 pub data BadLine { number: Int, mistake: Mistake }

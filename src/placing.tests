@@ -191,3 +191,27 @@ test "a killed change of rules can be finished without the list" with scenarios 
     expect tree("game") == original
   })
 }
+
+test "a TO that no disk could hold is refused before the switch begins" with scenarios {
+  with_options(() => {
+    original = tree("game")
+    name = each("a\u{0}b", "x".repeat(256), "é".repeat(128))
+    write_file("list", "Retro\nShade\n/place {each(".", "shade.ini")} -> bin/{name}")
+    expect run_command("deploy game mods list").stderr
+      == "modlayer: line 3 of the list: Linux allows no name that has a NUL or more than 255 bytes\n"
+    expect tree("game") == original
+  })
+}
+
+// A listing uses these private-use characters for bytes, here those of ".." and "é".
+test "a TO with an odd name is deployed, and leaves no trace" with scenarios {
+  with_options(() => {
+    original = tree("game")
+    name = each("x".repeat(255), "\u{10fe2e}\u{10fe2e}", "\u{10fec3}\u{10fea9}", `..\..`, "...")
+    write_file("list", "Shade\n/place shade.ini -> {name}/{name}")
+    expect output_of("deploy game mods list").starts_with("Links: 1 made")
+    expect output_of("status game") == "Deployed: Shade\n"
+    _ = output_of("restore game")
+    expect tree("game") == original
+  })
+}
