@@ -26,7 +26,7 @@ There are none.
 - A FROM covers everything of its name, in any case. It has to be in the mod, and a file can't be placed at `.`, even if it's skipped or an earlier place takes it. No FROM is found through a symbolic link.
 - An enabled mod's TO is refused, with its line, if a name in it has a NUL or more than 255 bytes. Such a switch could never be finished.
 - A file that loses its name to an earlier place is left out, even if a later place covers it too. A skipped file takes no name.
-- Ranks and clashes go by where files land, but a refusal names a mod's file by its real path. If a mod's places spell a new folder differently, the earliest that brings a file there decides.
+- Ranks and clashes go by where files land, but a refusal names a mod's file by its real path. If a mod's places spell a new folder differently, the earliest that brings a file there decides. Changing just the case of a file's TO renames its link, unless the game spells that name.
 - What's left out causes no refusal. Nor does a folder that can't be read, if the rules leave out whatever it could hold and no FROM is below it.
 - Case is compared by Unicode's simple folding, so `É` is `é`, but `ß` isn't `ss`.
 - A link takes the game's spelling. A new folder takes that of the highest mod that needs it, and keeps it while it exists. If the game has one folder in several cases, a mod's new files all go in one of them, and stay there.

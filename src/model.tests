@@ -27,6 +27,28 @@ table Place   | path: Str {
 
 type ModName = red | green | blue
 
+// A FROM or a TO.
+table End    | path: Str {
+  top        | "."
+  file       | "a"
+  file_upper | "A"
+  folder     | "d"
+  inner      | "D/a"
+  deep       | "D/E"
+  apart      | "N"
+}
+
+// `covered` lists the paths above that a pattern leaves out, in lower case.
+table Skip | pattern: Str | covered: Str {
+  top      | "A"          | "a"
+  anywhere | "**/b"       | "d/b d/e/b"
+  folder   | "*/e/"       | "d/e d/e/a d/e/b"
+  inside   | "n/*"        | "n/a"
+  below    | "d/**/a"     | "d/a d/e/a"
+}
+
+type Rule = skip(Skip) | place(from: End, to: End)
+
 type Event =
   | deploy(List<ModName>)
   | killed_deploy(mods: List<ModName>, operation: u8)
@@ -42,6 +64,8 @@ type Event =
   | moved_folder(pick: u8)
   | mod_change(ModName, Place)
   | mod_edit(pick: u8, Edit)
+  | new_rules(ModName, List<Rule>)
+  | new_common_skip(Skip?)
 
 // What a write adds to a mod's file, and to its time in nanoseconds.
 table Edit | added: Str | later_by: Int {
@@ -53,7 +77,10 @@ table Edit | added: Str | later_by: Int {
 }
 
 // `owner` is a mod's name, or "game". Only a mod's files are given their `modified` time.
-data File { owner: Text, path: Text, contents: Text, modified: Int = 0 }
+// Once a file is placed, `path` is where it lands, and `from` is its path in the mod.
+data File { owner: Text, path: Text, contents: Text, modified: Int = 0, from: Text? = none }
+
+fn File.real_path(self) -> Text { @from else @path }
 
 // The enabled mods, and the files that they had when a switch began, both highest rank first.
 data Goal { order: List<Text> = [], files: List<File> = [] }
@@ -63,7 +90,9 @@ data Model {
   folders: List<Text> = [],    // those that the game made
   for_links: List<Text> = [],  // those that modlayer made, or was about to when it was killed
   superseded: List<File> = [],
-  updates: List<Text> = [],  // the contents of each file that an update wrote
+  updates: List<Text> = [],              // the contents of each file that an update wrote
+  rules: Map<Text, List<Rule>> = Map(),  // by mod
+  common_skip: Skip? = none,
   goal: Goal = Goal {},
   is_half_made: Bool = false,
 }
@@ -86,6 +115,64 @@ fn leading_to(path: Str) -> List<Text> {
 }
 
 fn Model.files_of(self, owner: Str) -> List<File> { @files.filter(file => file.owner == owner) }
+
+fn Skip.covers(self, path: Str) -> Bool { @covered.words().any(word => same(word, path)) }
+
+fn Rule.line(self) -> Text {
+  match self {
+    :skip(skip) => "/skip {skip.pattern}"
+    :place(from, to) => "  /place {from.path} -> {to.path}"
+  }
+}
+
+// Where this rule would take a file, if it's a place that covers it.
+fn Rule.moved(self, path: Str) -> Text? {
+  :place(from, to) = self else return none
+  if same(from.path, path) { return to.path }
+  if from is not :top and not is_above(from.path, path) { return none }
+
+  rest = if from is :top { path } else { path[from.path.size + 1..] }
+  if to is :top { "{rest}" } else { "{to.path}/{rest}" }
+}
+
+// The player leaves a place off the list while it covers no file, or would put one at the top.
+// main.tests has those refusals.
+fn Model.rules_of(self, mod: Str) -> List<Rule> {
+  (@rules.get(mod) else return []).filter(rule => {
+    moved = @files_of(mod).filter_map(file => rule.moved(file.path))
+    rule is :skip(_) or not (moved.is_empty() or moved.has("."))
+  })
+}
+
+// The game's files, or those of a mod's that aren't left out, each where it lands.
+fn Model.supplied_by(self, owner: Str) -> List<File> {
+  if owner == "game" { return @files_of(owner) }
+
+  var waiting = @files_of(owner), places = List<Rule>(), placed = List<File>()
+  if @common_skip is some(skip) { waiting.retain(file => not skip.covers(file.path)) }
+  for rule in @rules_of(owner) {
+    if rule is :skip(skip) {
+      waiting.retain(file => not skip.covers(file.path))
+    } else {
+      places.push(rule)
+    }
+  }
+
+  if places.is_empty() { return waiting }
+
+  for place in places {
+    for file in waiting {
+      path = place.moved(file.path) else continue
+      if not placed.any(other => same(other.path, path)) {
+        placed.push(File { ..file, path, from: file.path })
+      }
+    }
+
+    waiting.retain(file => place.moved(file.path) is none)
+  }
+
+  placed
+}
 
 // Writes a file, unless its owner already has something in the way.
 fn Model.install(edit self, owner: Str, path: Str) {
@@ -150,16 +237,16 @@ fn Model.edit_mod(edit self, pick: u8, change: Edit) {
 
 // What a file that was found earlier is now.
 fn Model.current(self, file: File) -> File? {
-  @files.first_where(now => now.owner == file.owner and now.path == file.path)
+  @files.first_where(now => now.owner == file.owner and now.path == file.real_path())
 }
 
 // The lines about the goal's winners that have changed, and those about the ones that are gone.
 fn Model.notices(self) -> (Text, Text) {
   var changed = "", missing = ""
-  for file in @goal.files.sorted_by(file => "{file.owner}/{file.path}") {
+  for file in @goal.files.sorted_by(file => "{file.owner}/{file.real_path()}") {
     if @goal.files.first_where(higher => same(higher.path, file.path)) != file { continue }
 
-    name = "{file.owner}/{file.path}"
+    name = "{file.owner}/{file.real_path()}"
     match @current(file) {
       none => missing.add("{name} is missing. Deploy again.\n")
       some(now) => if now.contents.size != file.contents.size or now.modified != file.modified {
@@ -193,7 +280,7 @@ fn Model.check_status(self) -> Text {
 }
 
 fn Model.goal_of(self, order: [Text]) -> Goal {
-  Goal { order: copy order, files: order.flat_map(owner => @files_of(owner)) }
+  Goal { order: copy order, files: order.flat_map(owner => @supplied_by(owner)) }
 }
 
 // Returns the file that the game should read at each path, or none if a mod would make one both a
@@ -239,11 +326,17 @@ fn links() -> Map<List<u8>, io.Entry> {
 }
 
 // Writes a list in which the other mods are disabled, and returns the enabled ones.
-fn write_list(mods: [ModName]) -> List<Text> {
+fn Model.write_list(self, mods: [ModName]) -> List<Text> {
   var order = List<Text>()
   for mod in mods { order.push_unique(mod.name) }
   disabled = ModName.all.filter(mod => not mods.has(mod)).map(mod => "-{mod.name}")
-  write_file("list", (disabled + order).join("\n"))
+  var lines = List<Text>()
+  if @common_skip is some(skip) { lines.push(Rule.skip(skip).line()) }
+  for line in disabled + order {
+    lines += [line] + @rules_of(line.trim_prefix("-")).map(rule => rule.line())
+  }
+
+  write_file("list", lines.join("\n"))
   order
 }
 
@@ -264,11 +357,20 @@ fn Model.switch(edit self, arguments: Str, goal: Goal) {
   @finish()
   for target, link in links() {
     earlier = links_before.get(target) else continue
-    expect (link.stat == earlier.stat) == @is_spelled_as_game(earlier.name)
+    expect (link.stat == earlier.stat)
+      == (@still_lands_at(earlier.name, link.name) and @is_spelled_as_game(earlier.name))
   }
 }
 
-// A link has to move just when the game has taken its name or its folder's, in another case.
+// Whether the rules still give a link's file its earlier name. Only the game overrules their case.
+fn Model.still_lands_at(self, earlier: Str, link: Str) -> Bool {
+  decider = (@files_of("game") + @goal.files).first_where(file => same(file.path, link))
+    else panic("a link is at a path that no mod supplies")
+  same(earlier, link) and decider.path.split('/').last() == earlier.split('/').last()
+}
+
+// Otherwise a link has to move just when the game has taken its name or its folder's, in another
+// case.
 fn Model.is_spelled_as_game(self, link: Str) -> Bool {
   names = @game_folders() + @files_of("game").map(file => file.path)
   nearest = (leading_to(link) + [link]).last_where(name => has_name(names, name)) else return true
@@ -363,9 +465,9 @@ fn Model.report_rows(self, order: [Text]) -> List<Text> {
   var rows: List<Text> = ["Rank Mod Files Wins"], overrides = Map<Text, Int>()
   for rank, mod in order {
     var wins = 0
-    for file in @files_of(mod) {
+    for file in @supplied_by(mod) {
       suppliers = (order + ["game"]).filter(
-        owner => @files_of(owner).any(other => same(other.path, file.path))
+        owner => @supplied_by(owner).any(other => same(other.path, file.path))
       )
       if suppliers[0] != mod { continue }
 
@@ -375,7 +477,7 @@ fn Model.report_rows(self, order: [Text]) -> List<Text> {
       if shown.size > 1 { rows.push("{file.path} {shown.join(" > ")}") }
     }
 
-    rows.push("{rank + 1} {mod} {@files_of(mod).size} {wins}")
+    rows.push("{rank + 1} {mod} {@supplied_by(mod).size} {wins}")
   }
 
   if overrides.is_empty() { return rows + ["Nothing is overridden."] }
@@ -482,14 +584,17 @@ fn check_history(game: [Place], mods: [(ModName, Place)], history: [Event]) {
       mods_before = tree("mods")
       match event {
         :deploy(enabled) =>
-          model.switch("deploy game mods list", model.goal_of(write_list(enabled)))
-        :killed_deploy(enabled, operation) =>
-          model.kill_switch("deploy game mods list", model.goal_of(write_list(enabled)), operation)
+          model.switch("deploy game mods list", model.goal_of(model.write_list(enabled)))
+        :killed_deploy(enabled, operation) => model.kill_switch(
+          "deploy game mods list",
+          model.goal_of(model.write_list(enabled)),
+          operation,
+        )
         :restore => model.switch("restore game", Goal {})
         :killed_restore(operation) => model.kill_switch("restore game", Goal {}, operation)
         :recover => model.recover()
         :status => { _ = model.check_status() }
-        :report(enabled) => model.check_report(write_list(enabled))
+        :report(enabled) => model.check_report(model.write_list(enabled))
         :game_update(pick, changes_case) => model.replace(pick, changes_case)
         :new_game_file(place) => model.update(place.path, place.path)
         :new_game_folder(place) => model.add_empty_folder(place.path)
@@ -497,6 +602,8 @@ fn check_history(game: [Place], mods: [(ModName, Place)], history: [Event]) {
         :moved_folder(pick) => move_folder(pick)
         :mod_change(mod, place) => model.change_mod(mod.name, place.path)
         :mod_edit(pick, change) => model.edit_mod(pick, change)
+        :new_rules(mod, rules) => { model.rules[mod.name] = rules }
+        :new_common_skip(skip) => { model.common_skip = skip }
       }
 
       expect event is :mod_change(_, _) | :mod_edit(_, _) or tree("mods") == mods_before
@@ -523,6 +630,39 @@ test "so does a long history" (seed: u64) with scenarios {
   mods = List.filled_by(8, _ => (any_mod(edit rng), any_place(edit rng)))
   check_history(game, mods, List.filled_by(38, _ => any_event(edit rng)))
 }
+
+test "so does a long history in which the rules keep changing" (seed: u64) with scenarios {
+  var rng = random.new(seed)
+  game = List.filled_by(rng.below(4), _ => any_place(edit rng))
+  mods = List.filled_by(16, _ => (any_mod(edit rng), any_place(edit rng)))
+  history = List.filled_by(45, at => if at % 3 == 0 {
+    any_rule_change(edit rng)
+  } else {
+    any_event(edit rng)
+  })
+
+  check_history(game, mods, history)
+}
+
+fn any_rule_change(edit rng: random.Rng) -> Event {
+  match rng.below(10) {
+    0 => :new_common_skip(none)
+    1 => :new_common_skip(any_skip(edit rng))
+    else => :new_rules(any_mod(edit rng), List.filled_by(rng.below(6), _ => any_rule(edit rng)))
+  }
+}
+
+fn any_rule(edit rng: random.Rng) -> Rule {
+  if rng.below(5) == 0 {
+    :skip(any_skip(edit rng))
+  } else {
+    :place(any_end(edit rng), any_end(edit rng))
+  }
+}
+
+fn any_skip(edit rng: random.Rng) -> Skip { Skip.all[rng.below(Skip.all.size)] }
+
+fn any_end(edit rng: random.Rng) -> End { End.all[rng.below(End.all.size)] }
 
 fn any_place(edit rng: random.Rng) -> Place { Place.all[rng.below(Place.all.size)] }
 
