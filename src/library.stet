@@ -38,6 +38,18 @@ fn folder_for(name: Str, installed: [Text]) -> Text {
 }
 
 fn read_mod(library: io.Folder, name: Str, rules: Rules) -> Mod {
+  // The mod supplies just the files that its rules keep, each where they put it.
+  claim if succeeds {
+    last Rules.arrange(used, _) returned landings
+      and identical(used, rules)
+      and (every _, file in result.files {
+        any landing in landings { lands_as(file, landing) }
+      })
+      and every landing in landings {
+        any _, file in result.files { lands_as(file, landing) }
+      }
+  }
+
   entries = library.walk(name, folder => rules.needs_listing(folder))
   refuse_bad_places(rules.places, entries)
 
@@ -54,6 +66,10 @@ fn read_mod(library: io.Folder, name: Str, rules: Rules) -> Mod {
     name,
     rules.arrange(files.keys()).map(landing => checked_source(name, landing, files[landing.path])),
   )
+}
+
+spec fn lands_as(file: Source, landing: Landing) -> Bool {
+  file.path == landing.path and file.in_game() == landing.in_game
 }
 
 fn refuse_bad_places(places: [Place], entries: [io.Entry]) {

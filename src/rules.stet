@@ -1,5 +1,5 @@
 // What the list's rules do with a mod's files.
-import ./names { join, key_of }
+import ./names { is_inside, is_same_name, join, key_of }
 import ./pattern { Pattern }
 
 pub data Rules { skips: List<Pattern> = [], places: List<Place> = [] }
@@ -12,12 +12,53 @@ pub data Landing { path: Text, place: Int, in_game: Text }
 
 // Says where each of a mod's files lands, unless it's left out. Earlier places' files come first.
 pub fn Rules.arrange(self, paths: [Text]) -> List<Landing> {
+  // A file lands where its place takes it, unless an earlier place brings a file to that name.
+  claim every landing: Landing {
+    result.has(landing)
+      == (@offers(paths, landing)
+        and not any other: Landing { @offers(paths, other) and beats(other, landing) })
+  }
+
+  // Nothing lands that's skipped, or that no place covers.
+  claim every landing in result { paths.has(landing.path) and not @excludes(landing.path) }
+
   landings = paths.filter_map(path => @landing_of(path))
   if @places.size <= 1 { landings } else { unbeaten(landings).sorted_by(landing => landing.place) }
 }
 
+spec fn Rules.offers(self, paths: [Text], landing: Landing) -> Bool {
+  any path in paths { @landing_of(path) == landing }
+}
+
+spec fn beats(winner: Landing, loser: Landing) -> Bool {
+  winner.place < loser.place and is_same_name(winner.in_game, loser.in_game)
+}
+
+spec fn Rules.excludes(self, path: Str) -> Bool {
+  @is_skipped(path) or (@places.size > 0 and every place in @places { not is_covered(path, place) })
+}
+
+spec fn is_covered(path: Str, place: Place) -> Bool {
+  place.from == "" or place.from == key_of(path) or is_inside(key_of(path), place.from)
+}
+
 // Where a file would land if the mod had no other.
 fn Rules.landing_of(self, path: Str) -> Landing? {
+  claim (result is none) == @excludes(path)
+
+  // The first place that covers a file takes it. With no places, it lands at its own path.
+  claim if result is some(landing) {
+    landing.path == path
+      and if @places.is_empty() {
+        landing.place == 0 and landing.in_game == path
+      } else {
+        0 <= landing.place < @places.size
+          and is_covered(path, @places[landing.place])
+          and landing.in_game == @places[landing.place].destination(path)
+          and every earlier in @places[..landing.place] { not is_covered(path, earlier) }
+      }
+  }
+
   if @is_skipped(path) { return none }
   if @places.is_empty() { return Landing { path, place: 0, in_game: path } }
 
@@ -28,8 +69,21 @@ fn Rules.landing_of(self, path: Str) -> Landing? {
 
 // Drops each file whose name an earlier place has taken. Twins in one place both stay.
 fn unbeaten(landings: [Landing]) -> List<Landing> {
+  claim every landing: Landing {
+    result.has(landing)
+      == (landings.has(landing) and not any other in landings { beats(other, landing) })
+  }
+
   var earliest = Map<Text, Int>()
-  for landing in landings {
+  for at, landing in landings {
+    invariant every done in landings[..at] {
+      earliest.get(key_of(done.in_game)) is some(place) and place <= done.place
+    }
+
+    invariant every name, place in earliest {
+      any done in landings[..at] { key_of(done.in_game) == name and done.place == place }
+    }
+
     key = key_of(landing.in_game)
     earliest[key] = min(landing.place, earliest.get(key) else landing.place)
   }
