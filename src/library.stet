@@ -2,7 +2,7 @@
 import io
 import system
 import ./mod_list { BadLine, Listed }
-import ./names { key_of, up_to_store }
+import ./names { avoids_store, key_of, up_to_store }
 import ./ranking { Mod, Source, Stamp }
 import ./rules { Landing, Place, Rules }
 
@@ -48,6 +48,11 @@ fn read_mod(library: io.Folder, name: Str, rules: Rules) -> Mod {
       and every landing in landings {
         any _, file in result.files { lands_as(file, landing) }
       }
+  }
+
+  // None of them lands in a store, whatever the rules and the folder hold.
+  claim if succeeds {
+    every _, file in result.files { file.in_game().is_empty() or avoids_store(file.in_game()) }
   }
 
   entries = library.walk(name, folder => rules.needs_listing(folder))

@@ -9,7 +9,7 @@
 //     +Better Sky
 //     -A Disabled Mod
 import system
-import ./names { key_of, up_to_store }
+import ./names { key_of, only_descends, up_to_store }
 import ./pattern { Pattern }
 import ./rules { Place, Rules }
 
@@ -72,10 +72,10 @@ fn add_rule(edit rules: Rules, line: Str, number: Int) {
 }
 
 fn parse_place(written: Str, line: Int) -> Place {
-  (from, some(to)) = written.cut_text(" -> ") else fail Mistake.unknown_rule
-  place = Place { line, from: key_of(parse_path_or_top(from)), to: parse_path_or_top(to) }
-  if up_to_store(place.to) is not none { fail Mistake.reserved }
-  place
+  (left, some(right)) = written.cut_text(" -> ") else fail Mistake.unknown_rule
+  (from, to) = (parse_path_or_top(left), parse_path_or_top(right))
+  if up_to_store(to) is not none { fail Mistake.reserved }
+  Place(line, from, to)
 }
 
 fn parse_path_or_top(written: Str) -> Text {
@@ -83,6 +83,8 @@ fn parse_path_or_top(written: Str) -> Text {
 }
 
 fn parse_path(written: Str) -> Text {
+  claim if succeeds { only_descends(result) }
+
   if written.trim().is_empty() { fail Mistake.unknown_rule }
 
   // A few private-use characters are spelled differently in a folder's listing.

@@ -55,7 +55,8 @@ test "a place splits at its first arrow" {
     ("a->b -> c -> *", "a->b", "c -> *"),
     (".modlayer -> a.modlayer/.modlayer2", ".modlayer", "a.modlayer/.modlayer2"),
   )
-  expect enabled_mods("A\n/place {written}")[0].rules.places == [Place { line: 2, from, to }]
+  places = enabled_mods("A\n/place {written}")[0].rules.places
+  expect places == [Place(2, from, to)]
 }
 
 test "a place needs both of its paths" {

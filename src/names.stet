@@ -59,11 +59,23 @@ pub fn join(folder: Str, name: Str) -> Text {
 
 // Returns a path as far as its first part that's the store's name in any case, if it has one.
 pub fn up_to_store(path: Str) -> Text? {
-  key = key_of(path)
-  if not key.contains(store) { return none }
+  claim (result is none) == avoids_store(path)
 
-  depth = try key.split('/').list().find(store)
-  path.split('/').list()[..depth + 1].join("/")
+  parts = path.split('/').list()
+  depth = try parts.find_where(name => unicode.equals_no_case(name, store))
+  parts[..depth + 1].join("/")
+}
+
+pub spec fn avoids_store(path: [u8]) -> Bool {
+  every name in path.parts('/') { not is_same_name(name, ".modlayer") }
+}
+
+// Whether a path leads down from the top at every step, so it's neither absolute nor the top
+// itself.
+pub spec fn only_descends(path: [u8]) -> Bool {
+  every name in path.parts('/') {
+    name != "".bytes and name != ".".bytes and name != "..".bytes
+  }
 }
 
 // Whether `folder`, which isn't the top, leads to `path`.

@@ -1,11 +1,22 @@
 // What the list's rules do with a mod's files.
-import ./names { is_inside, is_same_name, join, key_of }
+import ./names { avoids_store, is_inside, is_same_name, join, key_of, only_descends }
 import ./pattern { Pattern }
 
 pub data Rules { skips: List<Pattern> = [], places: List<Place> = [] }
 
 // `from` is a key, and `to` is spelled as in the list. Either is "" for the top.
-pub data Place { line: Int, from: Text, to: Text }
+pub type Place { pub readonly line: Int, pub readonly from: Text, pub readonly to: Text }
+  claim is_safe_to(@to)
+
+pub spec fn is_safe_to(to: Str) -> Bool {
+  to.is_empty() or (only_descends(to) and avoids_store(to))
+}
+
+pub fn Place.new(line: Int, from: Str, to: Str) -> Place {
+  proved require is_safe_to(to)
+
+  Place { line, from: key_of(from), to }
+}
 
 // A file's path in its mod, the position of the place that takes it, and its path in the game.
 pub data Landing { path: Text, place: Int, in_game: Text }
@@ -22,12 +33,21 @@ pub fn Rules.arrange(self, paths: [Text]) -> List<Landing> {
   // Nothing lands that's skipped, or that no place covers.
   claim every landing in result { paths.has(landing.path) and not @excludes(landing.path) }
 
+  // No rule takes a file out of the game or into a store. library.stet refuses one at the top.
+  claim every landing in result { is_safe_move(landing.path, landing.in_game) }
+
   landings = paths.filter_map(path => @landing_of(path))
   if @places.size <= 1 { landings } else { unbeaten(landings).sorted_by(landing => landing.place) }
 }
 
 spec fn Rules.offers(self, paths: [Text], landing: Landing) -> Bool {
   any path in paths { @landing_of(path) == landing }
+}
+
+spec fn is_safe_move(path: Str, in_game: Str) -> Bool {
+  in_game.is_empty()
+    or ((if only_descends(path) { only_descends(in_game) })
+      and (if avoids_store(path) { avoids_store(in_game) }))
 }
 
 spec fn beats(winner: Landing, loser: Landing) -> Bool {
@@ -99,11 +119,20 @@ fn is_at_or_below(key: Str, top: Str) -> Bool {
 
 // FROM is cut off by counting names, since in another case it may have more or fewer bytes.
 fn Place.destination(self, path: Str) -> Text {
+  claim is_safe_move(path, result)
+
   var rest = path
   if not @from.is_empty() {
-    for _ in @from.split('/') { rest = rest.cut('/').1 else return @to }
+    for _ in @from.split('/') {
+      invariant every name in rest.bytes.parts('/') { path.bytes.parts('/').has(name) }
+
+      (first, some(below)) = rest.cut('/') else return @to
+      proof parts_join(first, '/', below)
+      rest = below
+    }
   }
 
+  proof parts_join(@to, '/', rest)
   join(@to, rest)
 }
 

@@ -1,7 +1,7 @@
 fn arranged(places: [(Text, Text)], paths: [Text], skips: [Text] = []) -> List<Text> {
   rules = Rules {
     skips: skips.map(skip => Pattern(skip)),
-    places: places.map(((from, to)) => Place { line: 1, from: key_of(from), to }),
+    places: places.map(((from, to)) => Place(1, from, to)),
   }
 
   rules.arrange(paths).map(landing => "{landing.path} -> {landing.in_game}")
