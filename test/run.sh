@@ -99,3 +99,27 @@ rm game/Data
 mv moved_data game/Data
 "$PROGRAM" restore game | grep -F 'Sharp/data/sky.dds has changed'
 expect_contents game/Data/Sky.dds 'new sky'
+
+# Rules place a mod's files, and leave out those that would have it refused.
+mkdir -p 'mods/Options/00 Core' 'mods/Options/10 Dark' mods/Options/fomod
+echo core > 'mods/Options/00 Core/sky.dds'
+echo core > "mods/Options/00 Core/$not_utf8"
+echo core > "mods/Options/00 Core/$not_utf8.psd"
+echo dark > 'mods/Options/10 Dark/SKY.dds'
+echo hook > mods/Options/hook.dll
+ln -s /etc/passwd 'mods/Options/00 Core/SKY.DDS'
+mkfifo mods/Options/fomod/pipe
+cat > options <<END
+/skip **/*.psd
+Options
+  /place 10 dark -> data
+  /place 00 Core -> data
+  /place hook.dll -> bin/$long_name
+END
+fingerprint game > game_before
+"$PROGRAM" deploy game mods options | grep -F 'Links: 3 made'
+expect_contents game/Data/Sky.dds dark
+expect_contents "game/Data/$not_utf8" core
+expect_contents "game/bin/$long_name" hook
+"$PROGRAM" restore game
+fingerprint game | diff game_before -
