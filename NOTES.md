@@ -1,7 +1,7 @@
 # Notes
 
 ## Open questions
-There are none.
+- May a place rename something of a mod's that's called `.modlayer`, as in `/place .modlayer/a -> a`? Only what's left out is said to cause no refusal, so for now the mod is refused.
 
 ## Rules that must always hold
 1. Removing every mod gives me back my original files exactly.
