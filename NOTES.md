@@ -1,7 +1,7 @@
 # Notes
 
 ## Open questions
-- May a place rename something of a mod's that's called `.modlayer`, as in `/place .modlayer/a -> a`? Only what's left out is said to cause no refusal, so for now the mod is refused.
+- A drop is said to put back the originals that the mod displaced. Where a remaining mod supplies the same path, rule 2 comes first, so that mod's file is linked and the original stays stored. Is that what's wanted?
 
 ## Rules that must always hold
 1. Removing every mod gives me back my original files exactly.
@@ -16,6 +16,9 @@
 10. A file that my rules leave out never reaches the game, and never hides another mod's file or an original.
 11. No rule can put anything outside the game's folder, or in `.modlayer`.
 12. Whatever my rules were, a killed switch can be finished without the list, and a restore is exact.
+13. After a drop, no link that modlayer made leads to that mod's files.
+14. Dropping every mod, in any order, leaves the game just as a restore would.
+15. Wherever a drop is killed, either nothing has changed or `recover` finishes it.
 
 ## Other rules
 - The first line of the list ranks highest.
@@ -51,6 +54,10 @@
 - Those lines are about the winners of the saved goal, in the mods folder where that deploy found them, even if the new list drops their mod. After any deploy, the files as it found them count as unchanged. A game that an older build deployed has no changed files until after its next deploy.
 - A mod's file is missing if it's gone, can't be looked at, or is no longer a regular file, as when it's now a symbolic link. It isn't if a folder above it was moved and linked back.
 - `recover` goes by the saved goal. It links a file even if the mod has lost it, and doesn't say what has changed.
+- A drop gives each of the mod's paths to the highest remaining mod that supplies it, going by the files and rules that the latest deploy found. A file that it uncovers counts as changed if it differs from what that deploy found, and is named from the next command on.
+- A drop passes over a file that it would uncover if that's missing, and forgets it until the next deploy. If the whole mods folder is missing, it links the file anyway.
+- Older builds didn't record the overridden files. In a game that one deployed, a drop is refused until the next deploy if the mod has links, and a lower mod can't be listed or has any file that isn't deployed. A rule could have placed that file under one of those links.
+- Like a deploy, a drop remakes the other mods' deleted links, and is refused if an update clashes with a mod that remains.
 - A switch, even a restore, stops with nothing lost on a full disk, or at a folder of the game's that it can't read. It works once that's mended.
 - The files that a switch displaces have to be on the same file system as the top of the game. Otherwise it stops with nothing lost.
 - A mod may add files on another file system. Such a link is renamed to `.modlayer-outgoing-N` before it's deleted. If an update replaces it at that instant, and the switch is then killed, the update's file keeps that name.
