@@ -71,11 +71,7 @@ fn Selection.goal(self) -> Goal {
   }
 
   mods = @read_mods()
-  Goal {
-    library: io.real_path(@mods.path()),
-    mods: mods.map(mod => mod.name),
-    winners: ranking.winners(mods),
-  }
+  Goal.of(io.real_path(@mods.path()), mods)
 }
 
 fn run_switch(folder: Path, goal: Goal) -> Text {

@@ -105,3 +105,15 @@ pub spec fn wins_at(mods: [Mod], rank: Int, key: Text, winner: Source) -> Bool {
     and mods[rank].files.get(key) == winner
     and every higher in 0..rank { not mods[higher].files.has(key) }
 }
+
+// Returns the files that lose their path to another mod's, highest rank first.
+pub fn overridden(mods: [Mod], won: Map<Text, Source>) -> List<Source> {
+  var losers = List<Source>()
+  for mod in mods {
+    for key, file in mod.files {
+      if won.get(key) != file { losers.push(file) }
+    }
+  }
+
+  losers
+}

@@ -20,3 +20,8 @@ test "ranks go by where files land" {
   won = winners([placed_mod("High", "a", "B"), plain_mod("Low", ["a", "b"])])
   expect won.map((key, winner) => "{key} {winner.in_library()}") == ["b High/a", "a Low/a"]
 }
+
+test "the overridden files are all but the winners, highest rank first" {
+  mods = [plain_mod("High", ["a"]), placed_mod("Middle", "b", "A"), plain_mod("Low", ["a", "b"])]
+  expect overridden(mods, winners(mods)).map(file => file.in_library()) == ["Middle/b", "Low/a"]
+}

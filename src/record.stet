@@ -3,7 +3,7 @@ import file_trees
 import io
 import json { Json }
 import ./names { folders_of, join, key_of, originals_folder, outgoing_folder, store }
-import ./ranking { Source }
+import ./ranking { Mod, Source }
 
 const record_file = ".modlayer/record.json"
 
@@ -12,6 +12,14 @@ pub data Goal {
   library: Text = "",     // the absolute path of the mods folder
   mods: List<Text> = [],  // highest rank first
   winners: Map<Text, Source> = Map(),
+  // The files that a drop may uncover, highest rank first. Older builds saved none.
+  overridden: List<Source>? = none,
+}
+
+pub fn Goal.of(library: Str, mods: [Mod]) -> Goal {
+  winners = ranking.winners(mods)
+  overridden = ranking.overridden(mods, winners)
+  Goal { library, mods: mods.map(mod => mod.name), winners, overridden }
 }
 
 pub data Record {
