@@ -3,13 +3,18 @@ import file_details
 import io
 import sim
 import system
-import server/scenarios { CommandResult, main_host, run_command }
+import server/scenarios { CommandResult, main_host, run_command, write_file }
 
 // Runs a command that has to succeed.
 pub fn output_of(arguments: Str) -> Text {
   outcome = run_command(arguments)
   expect (outcome.exit_code, outcome.stderr) == (0, "")
   outcome.stdout
+}
+
+// Each file holds its own path, below "game" or "mods".
+pub fn write_files(paths: [Str]) {
+  for path in paths { write_file(path, path["game/".size..]) }
 }
 
 // Describes all that's below a folder, with the contents that a game would read at each path.

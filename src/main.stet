@@ -35,6 +35,7 @@ claim never uses io.Folder.remove except [steps.apply, steps.clear_outgoing, rec
 // Links mods into a game's folder, and puts the original game back.
 type Command =
   | deploy(Selection)   // switch to the list's enabled mods
+  | drop(Suspect)       // remove one mod, and keep the others
   | restore(Game)       // remove every mod
   | recover(Game)       // finish a switch that was interrupted
   | status(Game)        // show what is deployed, and what has changed since
@@ -51,9 +52,15 @@ data Selection {
   list: cli.File,  // a file with a mod on each line, highest rank first; -NAME is disabled
 }
 
+data Suspect {
+  game: cli.File,    // the game's folder
+  mod: cli.AnyText,  // a name that status shows, in any case
+}
+
 Command is cli.Cli
 Game is cli.Cli { game as "GAME" }
 Selection is cli.Cli { game as "GAME", mods as "MODS", list as "LIST" }
+Suspect is cli.Cli { game as "GAME", mod as "MOD" }
 
 fn Selection.read_mods(self) -> List<Mod> {
   // Otherwise a mod's own files could be displaced as originals.
@@ -78,6 +85,12 @@ fn run_switch(folder: Path, goal: Goal) -> Text {
   game = io.Folder.open_to_edit(folder)
   _lock = game.lock()
   messages.outcome_text(switch_to(game, goal))
+}
+
+fn run_drop(folder: Path, mod: Str) -> Text {
+  game = io.Folder.open_to_edit(folder)
+  _lock = game.lock()
+  messages.outcome_text(switch.drop(game, mod))
 }
 
 fn run_recover(folder: Path) -> Text {
@@ -107,6 +120,7 @@ fn status(game: io.Folder, saved: Record) -> Text {
 fn run(command: Command) -> Text {
   match command {
     :deploy(selection) => run_switch(selection.game.path(), selection.goal())
+    :drop(suspect) => run_drop(suspect.game.path(), suspect.mod.text())
     :restore(options) => run_switch(options.game.path(), Goal {})
     :recover(options) => run_recover(options.game.path())
     :status(options) => inspect(options.game.path(), (game, saved) => status(game, saved))

@@ -1,7 +1,7 @@
 // Runs the real main on mods that aren't laid out like the game.
 import io
 import server/scenarios { kill, main_host, remove_file, run_command, write_file }
-import ./machine { change_advice, interrupt, output_of, tree, visible_game }
+import ./machine { change_advice, interrupt, output_of, tree, visible_game, write_files }
 import ./main
 
 const dark_list = """
@@ -21,11 +21,6 @@ const dark_list = """
     /place . -> bin
 
   """
-
-// Each file holds its own path, below "game" or "mods".
-fn write_files(paths: [Str]) {
-  for path in paths { write_file(path, path["game/".size..]) }
-}
 
 fn with_options(scene: fn()) {
   scenarios.run(main.main, autostart: false, () => {

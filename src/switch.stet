@@ -2,6 +2,7 @@
 import io
 import ./changes { Changes }
 import ./course { Course }
+import ./dropping { remaining_goal }
 import ./layout { Layout }
 import ./moved { checked_record, checked_survey, is_in_place }
 import ./names { folders_of, is_inside, key_of, store }
@@ -26,7 +27,15 @@ pub HalfMade is Shown {
 }
 
 pub fn switch_to(game: io.Folder, goal: Goal) -> Outcome {
+  run_noting_changes(game, resume(game), goal)
+}
+
+pub fn drop(game: io.Folder, mod: Str) -> Outcome {
   before = resume(game)
+  run_noting_changes(game, before, remaining_goal(before, mod))
+}
+
+fn run_noting_changes(game: io.Folder, before: Record, goal: Goal) -> Outcome {
   outcome = run(game, before, goal)
 
   // This comes last, since a link can be written through until it's removed.

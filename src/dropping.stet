@@ -1,0 +1,41 @@
+// Works out the goal that's left when one mod is dropped from a deployed game.
+import printf { replace_control_chars }
+import system
+import ./names { key_of }
+import ./ranking { Mod, Source }
+import ./record { Goal, Record }
+
+pub type Refusal = half_made | not_deployed(typed: Text) | unrecorded(mod: Text)
+
+pub Refusal is Shown {
+  fn text(self) -> LogLine {
+    match self {
+      :half_made => "a switch is half made, so run recover first"
+      :not_deployed(typed) => system.unquoted_line("no deployed mod is named {typed}")
+      :unrecorded(mod) =>
+        "an older build didn't record which files {mod} overrides; deploy again, and then drop it"
+    }
+  }
+}
+
+pub fn remaining_goal(before: Record, typed: Str) -> Goal {
+  if not before.is_finished { fail Refusal.half_made }
+
+  goal = before.goal
+  mod = deployed_name(goal.mods, typed) else fail Refusal.not_deployed(typed)
+  overridden = goal.overridden else fail Refusal.unrecorded(mod)
+  Goal.of(goal.library, others(goal.mods, mod, goal.winners.values() + overridden))
+}
+
+// A name with a control character may also be typed as the status shows it.
+fn deployed_name(mods: [Text], typed: Str) -> Text? {
+  key = key_of(typed)
+  mods.first_where(mod => key_of(mod) == key)
+    else mods.first_where(mod => key_of(replace_control_chars(mod)) == key)
+}
+
+// Puts the mods other than `dropped` together again from their files.
+fn others(mods: [Text], dropped: Str, files: [Source]) -> List<Mod> {
+  by_mod = files.group_by(file => file.mod)
+  mods.filter(mod => mod != dropped).map(mod => Mod(mod, by_mod.get(mod) else []))
+}

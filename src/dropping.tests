@@ -1,0 +1,180 @@
+// Runs the real main to drop mods.
+import io
+import server/scenarios {
+  CommandResult, main_host, read_file, remove_file, run_command, write_file,
+}
+import ./machine { change_advice, output_of, tree, update, visible_game, write_files }
+import ./main
+
+const list = """
+  /skip *.txt
+  Sharp
+  Soft Shade
+    /place Shade64.dll -> bin/dxgi.dll
+    /place . -> bin
+  Guide
+  Retro
+
+  """
+
+const original_game: List<Text> = [
+  "Data/",
+  "Data/Sea.dds = Data/Sea.dds",
+  "Data/Sky.dds = Data/Sky.dds",
+  "Game.exe = Game.exe",
+]
+
+const first_deploy = "Links: 5 made, 0 removed. Originals: 2 stored, 0 put back.\n"
+  + "Deployed: Sharp > Soft Shade > Guide > Retro\n"
+
+fn with_four_mods(scene: fn()) {
+  scenarios.run(main.main, autostart: false, files: [("list", list)], () => {
+    write_files([
+      "game/Game.exe",
+      "game/Data/Sky.dds",
+      "game/Data/Sea.dds",
+      "mods/Sharp/data/sky.dds",
+      "mods/Sharp/data/tex/rock.dds",
+      "mods/Soft Shade/Shade64.dll",
+      "mods/Soft Shade/shade.ini",
+      "mods/Guide/readme.txt",
+      "mods/Retro/DATA/SEA.DDS",
+    ])
+    expect output_of("deploy game mods list") == first_deploy
+    scene()
+  })
+}
+
+// Every mod has a sky, but Soft Shade's is skipped, and Guide's is placed from another name.
+fn with_four_skies(scene: fn()) {
+  with_four_mods(() => {
+    write_files(["mods/Soft Shade/Data/Sky.dds", "mods/Guide/map.png", "mods/Retro/DATA/SKY.DDS"])
+    write_file(
+      "list",
+      "Sharp\nSoft Shade\n/skip data\nGuide\n/place map.png -> data/SKY.dds\nRetro",
+    )
+    _ = output_of("deploy game mods list")
+    scene()
+  })
+}
+
+fn expect_refusal(arguments: Str, message: Str) {
+  before = tree(".")
+  expect run_command(arguments) == CommandResult { exit_code: 1, stderr: "modlayer: {message}\n" }
+  expect tree(".") == before
+}
+
+// A link's Stat tells it from one that was made again.
+fn links() -> List<io.Entry> {
+  main_host()
+    .run_function(() => io.Folder.open_to_read("game").walk("", _ => true))
+    .filter(entry => entry.stat.kind is :link)
+}
+
+test "mods are dropped one by one, and the list brings them back" with scenarios {
+  with_four_mods(() => {
+    other_links = links().filter(link => link.name is not "Data/Sky.dds" | "Data/tex/rock.dds")
+    expect output_of("drop game SHARP")
+      == "Links: 0 made, 2 removed. Originals: 0 stored, 1 put back.\n"
+        + "Deployed: Soft Shade > Guide > Retro\n"
+    expect tree("game/Data") == ["Sea.dds -> Retro/DATA/SEA.DDS", "Sky.dds = Data/Sky.dds"]
+    expect links() == other_links
+    expect_refusal("drop game Sharp", "no deployed mod is named Sharp")
+
+    write_file("mods/Retro/DATA/SEA.DDS", "a sea of another size altogether")
+    changed = "Retro/DATA/SEA.DDS has changed since it was deployed.\n{change_advice}"
+    expect output_of("drop game Guide")
+      == "{changed}Links: 0 made, 0 removed. Originals: 0 stored, 0 put back.\n"
+        + "Deployed: Soft Shade > Retro\n"
+    expect output_of("status game") == "{changed}Deployed: Soft Shade > Retro\n"
+    expect output_of("drop game Retro")
+      == "{changed}Links: 0 made, 1 removed. Originals: 0 stored, 1 put back.\n"
+        + "Deployed: Soft Shade\n"
+    expect output_of("status game") == "Deployed: Soft Shade\n"
+
+    expect output_of("drop game 'soft shade'")
+      == "Links: 0 made, 2 removed. Originals: 0 stored, 0 put back.\nNo mods are deployed.\n"
+    expect tree("game") == original_game
+    expect output_of("deploy game mods list") == first_deploy
+  })
+}
+
+test "a dropped mod's path goes to the next mod that supplies it, without the list" with scenarios {
+  with_four_skies(() => {
+    remove_file("list")
+    expect output_of("drop game Sharp").lines()[0]
+      == "Links: 1 made, 2 removed. Originals: 0 stored, 0 put back."
+    expect visible_game().has("Data/Sky.dds -> Guide/map.png")
+    _ = output_of("drop game Guide")
+    expect visible_game().has("Data/Sky.dds -> Retro/DATA/SKY.DDS")
+    _ = output_of("drop game Retro")
+    expect visible_game().has("Data/Sky.dds = Data/Sky.dds")
+  })
+}
+
+test "a mod that was dropped while it was overridden isn't uncovered later" with scenarios {
+  with_four_skies(() => {
+    for mod in ["Guide", "Sharp"] { _ = output_of("drop game {mod}") }
+    expect visible_game().has("Data/Sky.dds -> Retro/DATA/SKY.DDS")
+  })
+}
+
+test "an uncovered file is compared with what the deploy found" with scenarios {
+  with_four_skies(() => {
+    write_file("mods/Guide/map.png", "edited")
+    expect output_of("drop game Sharp").starts_with("Links: ")
+    expect output_of("status game").starts_with("Guide/map.png has changed since")
+  })
+}
+
+test "dropping every mod in any order is a restore, even after an update" with scenarios {
+  with_four_skies(() => {
+    is_updated = each(false, true)
+    if is_updated { update("Data/Sky.dds", "new sky") }
+    var left: List<Text> = ["Sharp", "Soft Shade", "Guide", "Retro"]
+    for at in [each(0..4), each(0..3), each(0..2), 0] {
+      _ = output_of("drop game '{left.remove(at)}'")
+    }
+
+    if not is_updated {
+      expect tree("game") == original_game
+      return
+    }
+
+    expect visible_game() == original_game.map(line => line.replace("= Data/Sky.dds", "= new sky"))
+    expect tree("game/.modlayer").filter(line => not line.ends_with("/"))
+      == ["superseded/1/Data/Sky.dds = Data/Sky.dds"]
+  })
+}
+
+test "a mod that isn't deployed is named as it was typed" with scenarios {
+  with_four_mods(() => {
+    if each(false, true) { _ = output_of("restore game") }
+    typed = each("", "sHar", "Sharp ", "Sharp/", `a "b" \c`, "É".repeat(300))
+    expect_refusal("drop game '{typed}'", "no deployed mod is named {typed}")
+  })
+}
+
+test "any name that the status shows can be dropped" with scenarios {
+  with_four_mods(() => {
+    (name, typed) = each(
+      ("-Dark", "-dark"),
+      ("Épée", "éPÉE"),
+      ("Sharp > Retro", "sharp > retro"),
+      ("A\tB", "a\tb"),
+      ("A\tB", "a\u{fffd}b"),
+    )
+    write_file("mods/{name}/a", "")
+    write_file("list", "Sharp\n+{name}\nRetro")
+    _ = output_of("deploy game mods list")
+    expect output_of("drop game '{typed}'")
+      == "Links: 0 made, 1 removed. Originals: 0 stored, 0 put back.\nDeployed: Sharp > Retro\n"
+  })
+}
+
+test "the help shows the command" with scenarios {
+  with_four_mods(() => {
+    expect output_of("--help").lines().any(line => line.trim().starts_with("drop "))
+    expect output_of("drop --help").contains("GAME MOD")
+  })
+}
