@@ -1,7 +1,8 @@
-// Finds the deployed files that are no longer as the latest deploy found them.
+// Finds the mods' files that are no longer as the latest deploy found them.
 import file_details
+import io
 import system
-import ./ranking { Stamp }
+import ./ranking { Source, Stamp }
 import ./record { Goal }
 
 // Each path is below the mods folder.
@@ -21,6 +22,12 @@ pub fn Changes.since(deployed: Goal) -> Changes {
   }
 
   changes
+}
+
+// Whether a file is missing from a mods folder that's still there.
+pub fn is_lost(library: Str, file: Source) -> Bool {
+  stamp_at("{library}/{file.in_library()}") is none
+    and (io.stat(system.any_path(library)) catch _ { none })?.kind == :folder
 }
 
 // Returns none unless there's a regular file that can be looked at. Links on the way to it are

@@ -1,6 +1,7 @@
 // Works out the goal that's left when one mod is dropped from a deployed game.
 import printf { replace_control_chars }
 import system
+import ./changes
 import ./names { key_of }
 import ./ranking { Mod, Source }
 import ./record { Goal, Record }
@@ -24,7 +25,8 @@ pub fn remaining_goal(before: Record, typed: Str) -> Goal {
   goal = before.goal
   mod = deployed_name(goal.mods, typed) else fail Refusal.not_deployed(typed)
   overridden = goal.overridden else fail Refusal.unrecorded(mod)
-  Goal.of(goal.library, others(goal.mods, mod, goal.winners.values() + overridden))
+  files = goal.winners.values() + without_lost(overridden, goal, mod)
+  Goal.of(goal.library, others(goal.mods, mod, files))
 }
 
 // A name with a control character may also be typed as the status shows it.
@@ -32,6 +34,22 @@ fn deployed_name(mods: [Text], typed: Str) -> Text? {
   key = key_of(typed)
   mods.first_where(mod => key_of(mod) == key)
     else mods.first_where(mod => key_of(replace_control_chars(mod)) == key)
+}
+
+// Leaves out each lost file that a drop would uncover, since its link would hide a working file.
+fn without_lost(overridden: [Source], goal: Goal, dropped: Str) -> List<Source> {
+  var kept = List<Source>(), refilled = Set<Text>()
+  for file in overridden {
+    key = key_of(file.in_game())
+    if goal.winners.get(key)?.mod == dropped and not refilled.has(key) {
+      if changes.is_lost(goal.library, file) { continue }
+      refilled.add(key)
+    }
+
+    kept.push(file)
+  }
+
+  kept
 }
 
 // Puts the mods other than `dropped` together again from their files.

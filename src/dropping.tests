@@ -127,6 +127,30 @@ test "an uncovered file is compared with what the deploy found" with scenarios {
   })
 }
 
+test "a drop passes over a file that its mod has lost" with scenarios {
+  with_four_skies(() => {
+    remove_file("mods/Guide/map.png")
+    are_both_lost = each(false, true)
+    if are_both_lost { main_host().run_function(() => io.remove_tree("mods/Retro")) }
+    _ = output_of("drop game Sharp")
+    sky = if are_both_lost { "= Data/Sky.dds" } else { "-> Retro/DATA/SKY.DDS" }
+    expect visible_game().has("Data/Sky.dds {sky}")
+    expect not output_of("status game").contains("map.png")
+  })
+}
+
+test "a drop forgets no file that's still overridden, or whose mods folder is away" with scenarios {
+  with_four_skies(() => {
+    away = system.any_path(each("mods", "mods/Retro"))
+    main_host().run_function(() => io.rename_new(away, "away"))
+    _ = output_of("drop game Sharp")
+    main_host().run_function(() => io.rename_new("away", away))
+    expect visible_game().has("Data/Sky.dds -> Guide/map.png")
+    _ = output_of("drop game Guide")
+    expect visible_game().has("Data/Sky.dds -> Retro/DATA/SKY.DDS")
+  })
+}
+
 test "dropping every mod in any order is a restore, even after an update" with scenarios {
   with_four_skies(() => {
     is_updated = each(false, true)
