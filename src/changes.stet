@@ -30,6 +30,17 @@ pub fn is_lost(library: Str, file: Source) -> Bool {
     and (io.stat(system.any_path(library)) catch _ { none })?.kind == :folder
 }
 
+// Whether a mod's folder can be listed, and has no file but those that are deployed.
+pub fn is_wholly_deployed(deployed: Goal, mod: Str) -> Bool {
+  var linked = Set<Text>()
+  for _, winner in deployed.winners {
+    if winner.mod == mod { linked.add(winner.path) }
+  }
+
+  entries = io.walk(system.any_path("{deployed.library}/{mod}"), _ => true) catch _ { return false }
+  entries.all(entry => entry.stat.kind is :folder or linked.has(entry.name))
+}
+
 // Returns none unless there's a regular file that can be looked at. Links on the way to it are
 // followed, as they are when the game reads it.
 fn stamp_at(target: Str) -> Stamp? {

@@ -24,9 +24,22 @@ pub fn remaining_goal(before: Record, typed: Str) -> Goal {
 
   goal = before.goal
   mod = deployed_name(goal.mods, typed) else fail Refusal.not_deployed(typed)
-  overridden = goal.overridden else fail Refusal.unrecorded(mod)
+  overridden = goal.overridden else return remaining_of_older_build(goal, mod)
   files = goal.winners.values() + without_lost(overridden, goal, mod)
   Goal.of(goal.library, others(goal.mods, mod, files))
+}
+
+// An older build saved neither the overridden files nor the rules, which can place a file anywhere.
+// So any file of a lower mod's that isn't deployed may be next at one of the dropped mod's paths.
+fn remaining_of_older_build(goal: Goal, dropped: Str) -> Goal {
+  rank = goal.mods.find(dropped) else panic("the dropped mod was found among these")
+  if goal.winners.any((_, winner) => winner.mod == dropped)
+      and not goal.mods[rank + 1..].all(lower => changes.is_wholly_deployed(goal, lower)) {
+    fail Refusal.unrecorded(dropped)
+  }
+
+  remaining = Goal.of(goal.library, others(goal.mods, dropped, goal.winners.values()))
+  Goal { ..remaining, overridden: none }
 }
 
 // A name with a control character may also be typed as the status shows it.

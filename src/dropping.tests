@@ -196,6 +196,48 @@ test "any name that the status shows can be dropped" with scenarios {
   })
 }
 
+// Leaves the record as the build before drops would have saved it.
+fn forget_overridden() {
+  saved = read_file("game/.modlayer/record.json") else panic("no mods are deployed")
+  (start, some(field)) = saved.cut_text(`,"overridden":[`) else panic("the field wasn't saved")
+  (_, some(end)) = field.cut(']') else panic("the list has no end")
+  write_file("game/.modlayer/record.json", start + end)
+}
+
+test "an older build's mod is dropped if it can't be overriding another" with scenarios {
+  with_four_mods(() => {
+    forget_overridden()
+    for mod in ["Guide", "Sharp"] { _ = output_of("drop game {mod}") }
+    expect tree("game/Data") == ["Sea.dds -> Retro/DATA/SEA.DDS", "Sky.dds = Data/Sky.dds"]
+    for mod in ["Retro", "'Soft Shade'"] { _ = output_of("drop game {mod}") }
+    expect tree("game") == original_game
+  })
+}
+
+test "if it may be, it's refused until the next deploy" with scenarios {
+  with_four_skies(() => {
+    forget_overridden()
+    if each(false, true) { _ = output_of("drop game Retro") }
+    is_away = each(false, true)
+    if is_away {
+      main_host().run_function(() => io.rename_new("mods", "away"))
+    }
+
+    expect_refusal(
+      "drop game sharp",
+      "an older build didn't record which files Sharp overrides; deploy again, and then drop it",
+    )
+
+    if is_away {
+      main_host().run_function(() => io.rename_new("away", "mods"))
+    }
+
+    _ = output_of("deploy game mods list")
+    _ = output_of("drop game sharp")
+    expect visible_game().has("Data/Sky.dds -> Guide/map.png")
+  })
+}
+
 test "the help shows the command" with scenarios {
   with_four_mods(() => {
     expect output_of("--help").lines().any(line => line.trim().starts_with("drop "))
