@@ -1,9 +1,10 @@
 // Runs the real main to drop mods.
+import file_details
 import io
 import server/scenarios {
-  CommandResult, main_host, read_file, remove_file, run_command, write_file,
+  CommandResult, kill, main_host, power_loss, read_file, remove_file, run_command, write_file,
 }
-import ./machine { change_advice, output_of, tree, update, visible_game, write_files }
+import ./machine { change_advice, interrupt, output_of, tree, update, visible_game, write_files }
 import ./main
 
 const list = """
@@ -193,6 +194,78 @@ test "any name that the status shows can be dropped" with scenarios {
     _ = output_of("deploy game mods list")
     expect output_of("drop game '{typed}'")
       == "Links: 0 made, 1 removed. Originals: 0 stored, 0 put back.\nDeployed: Sharp > Retro\n"
+  })
+}
+
+test "a link that was moved goes with its mod" with scenarios {
+  with_four_mods(() => {
+    main_host().run_function(() => io.rename_new("game/Data/tex/rock.dds", "game/bin/rock.bak"))
+    _ = output_of("drop game Sharp")
+    expect not tree("game").any(line => line.contains("-> Sharp/"))
+  })
+}
+
+test "an update that clashes with a mod stops only the drop of another" with scenarios {
+  with_four_mods(() => {
+    main_host().run_function(() => io.remove_tree("game/bin"))
+    update("bin", "new bin")
+    expect_refusal(
+      "drop game Sharp",
+      `"bin" is a file, but "Soft Shade/Shade64.dll" needs a folder there`,
+    )
+    for mod in ["'Soft Shade'", "Sharp"] { _ = output_of("drop game {mod}") }
+    expect visible_game().has("bin = new bin")
+  })
+}
+
+test "while a switch is half made, every drop is refused" with scenarios {
+  with_four_mods(() => {
+    main_host().run_function(() => file_details.chmod("game/Data/tex", 0o555))
+    expect run_command(each("drop game Sharp", "restore game")).exit_code == 1
+    main_host().run_function(() => file_details.chmod("game/Data/tex", 0o755))
+    for mod in ["Sharp", "Retro", "Nothing"] {
+      expect_refusal("drop game {mod}", "a switch is half made, so run recover first")
+    }
+  })
+}
+
+test "wherever a drop is killed, nothing has changed or recovery finishes it" with scenarios {
+  with_four_mods(() => {
+    // The second has no steps to take. The last two leave no mod, and so no record.
+    (mod, is_alone) = each(("Sharp", false), ("Guide", false), ("Sharp", true), ("Guide", true))
+    rest = if is_alone { "" } else { "Retro" }
+    write_file("rest", rest)
+    write_file("list", "/skip *.txt\n{mod}\n{rest}")
+    _ = output_of("deploy game mods rest")
+    after = (visible_game(), output_of("status game"))
+    _ = output_of("deploy game mods list")
+    before = (visible_game(), output_of("status game"))
+
+    operation = each(1..=300)
+    was_killed = interrupt("drop game {mod}", operation, kill)
+    if operation == 300 { expect not was_killed }
+    if was_killed and (visible_game(), output_of("status game")) == before { return }
+
+    _ = output_of("recover game")
+    expect (visible_game(), output_of("status game")) == after
+    if is_alone { expect tree("game") == original_game }
+  })
+}
+
+// `simulate` tries a kill, a power cut, a full disk and a failing disk at each file operation.
+test "whatever interrupts a drop, the update and the overridden files are kept" with scenarios {
+  with_four_skies(() => {
+    update("Data/Sky.dds", "new sky")
+    before = visible_game()
+    exit_code = simulate(() => run_command("drop game Sharp").exit_code)
+    if exit_code == 0 { power_loss() } else { _ = output_of("recover game") }
+    if exit_code != 0 and visible_game() == before { _ = output_of("drop game Sharp") }
+    expect tree("game/Data") == ["Sea.dds -> Retro/DATA/SEA.DDS", "Sky.dds -> Guide/map.png"]
+
+    _ = output_of("drop game Guide")
+    expect visible_game().has("Data/Sky.dds -> Retro/DATA/SKY.DDS")
+    _ = output_of("drop game Retro")
+    expect tree("game/Data") == ["Sea.dds = Data/Sea.dds", "Sky.dds = new sky"]
   })
 }
 

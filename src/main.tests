@@ -209,6 +209,7 @@ table Concurrent | arguments: Str {
   deploy         | "deploy game mods sharp"
   restore        | "restore game"
   recover        | "recover game"
+  drop           | "drop game retro"
   report         | "report game mods both"
 }
 
@@ -219,6 +220,13 @@ test "two commands at once act as if one ran after the other" (
   with_game(() => {
     _ = output_of("deploy game mods retro")
     check_concurrent(first.arguments, second.arguments)
+  })
+}
+
+test "two drops at once both take effect" with scenarios {
+  with_game(() => {
+    _ = output_of("deploy game mods both")
+    check_concurrent("drop game Sharp", "drop game Retro")
   })
 }
 
@@ -637,6 +645,7 @@ test "a folder that's moved and linked back is refused until it's in its place" 
     move_and_link("game/{folder}", to, "game/{folder}", "/here/{to}")
     before = tree(".")
     for command in surveying_commands { expect run_command(command) == moved_refusal(folder) }
+    expect run_command("drop game Retro") == moved_refusal(folder)
     expect output_of("recover game") == "There's no switch to finish.\n"
     expect tree(".") == before
 

@@ -83,6 +83,14 @@ run("preview", "game", "mods", "some")
 kill_when(lambda: not os.path.lexists(middle), "deploy", "game", "mods", "some")
 run("recover", "game")
 assert owners_on_disk() == owners_under(orders["some"])
+
+# Killed while a drop uncovers the next mod's files.
+run("deploy", "game", "mods", "all")
+kill_when(lambda: not os.path.lexists(middle), "drop", "game", "MOD4")
+run("recover", "game")
+assert owners_on_disk() == owners_under([mod for mod in orders["all"] if mod != 4])
+run("drop", "game", "mod5")
+assert owners_on_disk() == owners_under([mod for mod in orders["all"] if mod not in (4, 5)])
 run("restore", "game")
 assert fingerprint() == original
 

@@ -123,3 +123,11 @@ expect_contents "game/Data/$not_utf8" core
 expect_contents "game/bin/$long_name" hook
 "$PROGRAM" restore game
 fingerprint game | diff game_before -
+
+# Dropping every mod is a restore, and a path that two have goes to the one that's left.
+echo retro > "mods/Retro/$not_utf8"
+"$PROGRAM" deploy game mods retro_first
+"$PROGRAM" drop game_link retro | grep -F 'Links: 2 made, 2 removed.'
+expect_contents "game/$not_utf8" sharp
+"$PROGRAM" drop game SHARP | grep -Fx 'No mods are deployed.'
+fingerprint game | diff game_before -
