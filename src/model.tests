@@ -52,6 +52,8 @@ type Rule = skip(Skip) | place(from: End, to: End)
 type Event =
   | deploy(List<ModName>)
   | killed_deploy(mods: List<ModName>, operation: u8)
+  | drop(ModName)
+  | killed_drop(mod: ModName, operation: u8)
   | restore
   | killed_restore(operation: u8)
   | recover
@@ -443,6 +445,33 @@ fn Model.kill_switch(edit self, arguments: Str, goal: Goal, operation: u8) {
   if not @is_half_made { @finish() } else if record is none { @forget_folders() }
 }
 
+// What's left of the goal. A file that's gone is passed over, if it would have been uncovered.
+fn Model.goal_without(self, mod: Str) -> Goal {
+  var files = List<File>()
+  for file in @goal.files.filter(file => file.owner != mod) {
+    winner = @goal.files.first_where(higher => same(higher.path, file.path))
+    is_uncovered = winner != file and not files.any(higher => same(higher.path, file.path))
+    if not is_uncovered or @current(file) is not none { files.push(file) }
+  }
+
+  Goal { order: @goal.order.filter(other => other != mod), files }
+}
+
+fn Model.drop_mod(edit self, mod: Str, killed_at: u8?) {
+  typed = mod.upper_ascii()
+  arguments = "drop game {typed}"
+  if @is_half_made or not @goal.order.has(mod) {
+    before = tree("game")
+    outcome = run_command(arguments)
+    expect (outcome.exit_code, outcome.stdout) == (1, "") and tree("game") == before
+    expect outcome.stderr.contains(if @is_half_made { "run recover" } else { typed })
+  } else if killed_at is some(operation) {
+    @kill_switch(arguments, @goal_without(mod), operation)
+  } else {
+    @switch(arguments, @goal_without(mod))
+  }
+}
+
 fn Model.recover(edit self) {
   if @is_half_made { return @switch("recover game", @goal) }
 
@@ -590,6 +619,8 @@ fn check_history(game: [Place], mods: [(ModName, Place)], history: [Event]) {
           model.goal_of(model.write_list(enabled)),
           operation,
         )
+        :drop(mod) => model.drop_mod(mod.name, none)
+        :killed_drop(mod, operation) => model.drop_mod(mod.name, operation)
         :restore => model.switch("restore game", Goal {})
         :killed_restore(operation) => model.kill_switch("restore game", Goal {}, operation)
         :recover => model.recover()
@@ -642,6 +673,30 @@ test "so does a long history in which the rules keep changing" (seed: u64) with 
   })
 
   check_history(game, mods, history)
+}
+
+test "so does a long history in which mods keep being dropped" (seed: u64) with scenarios {
+  var rng = random.new(seed)
+  game = List.filled_by(rng.below(4), _ => any_file_place(edit rng))
+  mods = List.filled_by(12, _ => (any_mod(edit rng), any_file_place(edit rng)))
+  var history = List<Event>(), order: List<ModName> = [:red, :green, :blue]
+  for _ in 0..3 {
+    history += [any_rule_change(edit rng), :deploy(order)]
+    rng.shuffle(edit order)
+    for mod in order {
+      history += [any_event(edit rng), :mod_change(any_mod(edit rng), any_file_place(edit rng))]
+      if rng.below(3) == 0 { history += [:killed_drop(mod, u8(rng.below(200))), :recover] }
+      history.push(:drop(mod))
+    }
+  }
+
+  check_history(game, mods, history)
+}
+
+// No other place needs a folder here, so mods that are made of these can be deployed together.
+fn any_file_place(edit rng: random.Rng) -> Place {
+  places = Place.all.filter(place => place is not :over_deep | :over_apart)
+  places[rng.below(places.size)]
 }
 
 fn any_rule_change(edit rng: random.Rng) -> Event {
