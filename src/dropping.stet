@@ -3,7 +3,7 @@ import printf { replace_control_chars }
 import system
 import ./changes
 import ./names { key_of }
-import ./ranking { Mod, Source }
+import ./ranking { Mod, Source, are_by_key, is_in_any }
 import ./record { Goal, Record }
 
 pub type Refusal = half_made | not_deployed(typed: Text) | unrecorded(mod: Text)
@@ -20,13 +20,21 @@ pub Refusal is Shown {
 }
 
 pub fn remaining_goal(before: Record, typed: Str) -> Goal {
+  claim if succeeds { is_drop_of(before, typed, result) }
+
   if not before.is_finished { fail Refusal.half_made }
 
   goal = before.goal
   mod = deployed_name(goal.mods, typed) else fail Refusal.not_deployed(typed)
   overridden = goal.overridden else return remaining_of_older_build(goal, mod)
-  files = goal.winners.values() + without_lost(overridden, goal, mod)
-  Goal.of(goal.library, others(goal.mods, mod, files))
+  without_mod(goal, mod, without_lost(overridden, goal, mod))
+}
+
+pub spec fn is_drop_of(before: Record, typed: Str, after: Goal) -> Bool {
+  before.is_finished
+    and deployed_name(before.goal.mods, typed) is some(mod)
+    and before.goal.mods.has(mod)
+    and is_without(after, before.goal, mod)
 }
 
 // An older build saved neither the overridden files nor the rules, which can place a file anywhere.
@@ -38,8 +46,7 @@ fn remaining_of_older_build(goal: Goal, dropped: Str) -> Goal {
     fail Refusal.unrecorded(dropped)
   }
 
-  remaining = Goal.of(goal.library, others(goal.mods, dropped, goal.winners.values()))
-  Goal { ..remaining, overridden: none }
+  Goal { ..without_mod(goal, dropped, []), overridden: none }
 }
 
 // A name with a control character may also be typed as the status shows it.
@@ -65,8 +72,42 @@ fn without_lost(overridden: [Source], goal: Goal, dropped: Str) -> List<Source> 
   kept
 }
 
-// Puts the mods other than `dropped` together again from their files.
-fn others(mods: [Text], dropped: Str, files: [Source]) -> List<Mod> {
+// Ranks the other mods again, from their winners and these overridden files.
+fn without_mod(goal: Goal, dropped: Str, overridden: [Source]) -> Goal {
+  claim if succeeds { is_without(result, goal, dropped) and result.is_ranked() }
+
+  // Each file is as the deploy found it, with the same stamp and the same path in the game.
+  claim if succeeds {
+    every file: Source {
+      result.has_file(file)
+        == (result.mods.has(file.mod) and (goal.winners.values().has(file) or overridden.has(file)))
+    }
+  }
+
+  others = goal.mods.filter(mod => mod != dropped)
+  Goal.of(goal.library, regrouped(others, goal.winners.values() + overridden))
+}
+
+fn regrouped(mods: [Text], files: [Source]) -> List<Mod> {
+  claim if succeeds { result.map(mod => mod.name) == mods }
+  claim if succeeds {
+    every file: Source {
+      is_in_any(result, file) == (mods.has(file.mod) and files.has(file))
+    }
+  }
+
   by_mod = files.group_by(file => file.mod)
-  mods.filter(mod => mod != dropped).map(mod => Mod(mod, by_mod.get(mod) else []))
+  prove every file: Source {
+    files.has(file) == (by_mod.get(file.mod) is some(own) and own.has(file))
+  }
+
+  mods.map(mod => Mod(mod, by_mod.get(mod) else []))
+}
+
+// The other mods keep their order, and no link is to lead to a file of the dropped one.
+spec fn is_without(after: Goal, before: Goal, dropped: Str) -> Bool {
+  after.library == before.library
+    and after.mods == before.mods.filter(mod => mod != dropped)
+    and are_by_key(after.winners)
+    and every _, winner in after.winners { winner.mod != dropped }
 }

@@ -65,6 +65,12 @@ pub fn Mod.new(name: Str, sources: [Source]) -> Mod {
   Mod { name, files }
 }
 
+pub spec fn is_in_any(mods: [Mod], file: Source) -> Bool {
+  any mod in mods {
+    any _, own in mod.files { own == file }
+  }
+}
+
 pub spec fn are_by_key(winners: Map<Text, Source>) -> Bool {
   every key, winner in winners { has_key(winner.in_game(), key) }
 }
@@ -108,9 +114,23 @@ pub spec fn wins_at(mods: [Mod], rank: Int, key: Text, winner: Source) -> Bool {
 
 // Returns the files that lose their path to another mod's, highest rank first.
 pub fn overridden(mods: [Mod], won: Map<Text, Source>) -> List<Source> {
+  claim every file in result { is_in_any(mods, file) }
+  claim every mod in mods {
+    every key, file in mod.files { won.get(key) == file or result.has(file) }
+  }
+
   var losers = List<Source>()
-  for mod in mods {
+  for rank, mod in mods {
     for key, file in mod.files {
+      invariant every loser in losers { is_in_any(mods, loser) }
+      invariant every higher in 0..rank {
+        every done, own in mods[higher].files { won.get(done) == own or losers.has(own) }
+      }
+
+      invariant every done, own in mod.files {
+        _rest.has(done) or won.get(done) == own or losers.has(own)
+      }
+
       if won.get(key) != file { losers.push(file) }
     }
   }

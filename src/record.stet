@@ -2,8 +2,8 @@
 import file_trees
 import io
 import json { Json }
-import ./names { folders_of, join, key_of, originals_folder, outgoing_folder, store }
-import ./ranking { Mod, Source }
+import ./names { folders_of, has_key, join, key_of, originals_folder, outgoing_folder, store }
+import ./ranking { Mod, Source, is_in_any }
 
 const record_file = ".modlayer/record.json"
 
@@ -17,9 +17,37 @@ pub data Goal {
 }
 
 pub fn Goal.of(library: Str, mods: [Mod]) -> Goal {
+  claim identical(result.winners, ranking.winners(mods))
+
+  // Every file that a mod supplies is remembered, whether or not it wins, and no other is.
+  claim every file: Source { result.has_file(file) == is_in_any(mods, file) }
+  claim result.is_ranked()
+
   winners = ranking.winners(mods)
   overridden = ranking.overridden(mods, winners)
   Goal { library, mods: mods.map(mod => mod.name), winners, overridden }
+}
+
+pub spec fn Goal.has_file(self, file: Source) -> Bool {
+  (any _, winner in @winners { winner == file }) or (@overridden is some(files) and files.has(file))
+}
+
+// Whether each file's path has a winner, whose mod the file's own doesn't outrank.
+pub spec fn Goal.is_ranked(self) -> Bool {
+  every file: Source {
+    if @has_file(file) {
+      any key, winner in @winners {
+        has_key(file.in_game(), key) and is_no_lower(@mods, winner.mod, file.mod)
+      }
+    }
+  }
+}
+
+// The list refuses a mod that's repeated, so each has one rank.
+spec fn is_no_lower(order: [Text], mod: Text, other: Text) -> Bool {
+  any rank in 0..order.size {
+    order[rank] == mod and any later in rank..order.size { order[later] == other }
+  }
 }
 
 pub data Record {

@@ -2,7 +2,7 @@
 import io
 import ./changes { Changes }
 import ./course { Course }
-import ./dropping { remaining_goal }
+import ./dropping { is_drop_of, remaining_goal }
 import ./layout { Layout }
 import ./moved { checked_record, checked_survey, is_in_place }
 import ./names { folders_of, is_inside, key_of, store }
@@ -31,6 +31,9 @@ pub fn switch_to(game: io.Folder, goal: Goal) -> Outcome {
 }
 
 pub fn drop(game: io.Folder, mod: Str) -> Outcome {
+  // No switch begins unless the last one is finished, and the mod is deployed.
+  claim before run(_, saved, goal) { is_drop_of(saved, mod, goal) }
+
   before = resume(game)
   run_noting_changes(game, before, remaining_goal(before, mod))
 }
