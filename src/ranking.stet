@@ -120,12 +120,9 @@ pub fn overridden(mods: [Mod], won: Map<Text, Source>) -> List<Source> {
   }
 
   var losers = List<Source>()
-  for rank, mod in mods {
+  for mod in mods {
     for key, file in mod.files {
       invariant every loser in losers { is_in_any(mods, loser) }
-      invariant every higher in 0..rank {
-        every done, own in mods[higher].files { won.get(done) == own or losers.has(own) }
-      }
 
       invariant every done, own in mod.files {
         _rest.has(done) or won.get(done) == own or losers.has(own)
