@@ -1025,6 +1025,15 @@ test "a mod's .modlayer is let off once all that's in it is skipped" with scenar
   })
 }
 
+test "a mod's .modlayer is refused even if a place would rename it" with scenarios {
+  with_game(() => {
+    Clutter.full_store.add_in("mods/Sharp")
+    write_file("list", "Sharp\n/place {each(".modlayer", ".modlayer/record.json")} -> a")
+    expect run_command("deploy game mods list")
+      == refusal(`"Sharp/.modlayer": this name is modlayer's own`)
+  })
+}
+
 test "what loses its name to an earlier place causes no refusal" with scenarios {
   with_game(() => {
     for clutter in [Clutter.link, Clutter.twins] { clutter.add_in("mods/Sharp/Odd") }
