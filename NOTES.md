@@ -55,7 +55,7 @@
 - A mod's file is missing if it's gone, can't be looked at, or is no longer a regular file, as when it's now a symbolic link. It isn't if a folder above it was moved and linked back.
 - `recover` goes by the saved goal. It links a file even if the mod has lost it, and doesn't say what has changed.
 - A drop gives each of the mod's paths to the highest remaining mod that supplies it, going by the files and rules that the latest deploy found. A file that it uncovers counts as changed if it differs from what that deploy found, and is named from the next command on.
-- A drop passes over a file that it would uncover if that's missing, and forgets it until the next deploy. If the whole mods folder is missing, it links the file anyway.
+- A drop passes over a file that it would uncover if that's gone or no longer a regular file, and forgets it until the next deploy. If the file can't be looked at, or the whole mods folder is gone, it's linked anyway.
 - Older builds didn't record the overridden files. In a game that one deployed, a drop is refused until the next deploy if the mod has links, and a lower mod can't be listed or has any file that isn't deployed. A rule could have placed that file under one of those links.
 - Like a deploy, a drop remakes the other mods' deleted links, and is refused if an update clashes with a mod that remains.
 - A switch, even a restore, stops with nothing lost on a full disk, or at a folder of the game's that it can't read. It works once that's mended.

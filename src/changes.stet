@@ -24,10 +24,12 @@ pub fn Changes.since(deployed: Goal) -> Changes {
   changes
 }
 
-// Whether a file is missing from a mods folder that's still there.
+// Whether a file is known to be gone, from a mods folder that's still there. A disk error shows
+// nothing of the kind.
 pub fn is_lost(library: Str, file: Source) -> Bool {
-  stamp_at("{library}/{file.in_library()}") is none
-    and (io.stat(system.any_path(library)) catch _ { none })?.kind == :folder
+  path = system.any_path("{library}/{file.in_library()}")
+  found = file_details.metadata(path, follow: false) catch e { return e.reason is :not_folder }
+  found?.kind != :file and (io.stat(system.any_path(library)) catch _ { none })?.kind == :folder
 }
 
 // Whether a mod's folder can be listed, and has no file but those that are deployed.

@@ -131,6 +131,10 @@ test "an uncovered file is compared with what the deploy found" with scenarios {
 test "a drop passes over a file that its mod has lost" with scenarios {
   with_four_skies(() => {
     remove_file("mods/Guide/map.png")
+    if each(false, true) {
+      main_host().run_function(() => file_details.make_symlink("/here/list", "mods/Guide/map.png"))
+    }
+
     are_both_lost = each(false, true)
     if are_both_lost { main_host().run_function(() => io.remove_tree("mods/Retro")) }
     _ = output_of("drop game Sharp")
@@ -149,6 +153,15 @@ test "a drop forgets no file that's still overridden, or whose mods folder is aw
     expect visible_game().has("Data/Sky.dds -> Guide/map.png")
     _ = output_of("drop game Guide")
     expect visible_game().has("Data/Sky.dds -> Retro/DATA/SKY.DDS")
+  })
+}
+
+test "a file that can't be looked at isn't taken for lost" with scenarios {
+  with_four_skies(() => {
+    main_host().run_function(() => file_details.chmod("mods/Guide", 0))
+    _ = output_of("drop game Sharp")
+    main_host().run_function(() => file_details.chmod("mods/Guide", 0o755))
+    expect visible_game().has("Data/Sky.dds -> Guide/map.png")
   })
 }
 
