@@ -28,7 +28,7 @@ pub fn Changes.since(deployed: Goal) -> Changes {
 // nothing of the kind.
 pub fn is_lost(library: Str, file: Source) -> Bool {
   path = system.any_path("{library}/{file.in_library()}")
-  found = file_details.metadata(path, follow: false) catch e { return e.reason is :not_folder }
+  found = file_details.metadata(path, follow: false) catch _ { return false }
   found?.kind != :file and (io.stat(system.any_path(library)) catch _ { none })?.kind == :folder
 }
 
