@@ -32,6 +32,9 @@ claim never uses files except [
 
 claim never uses io.Folder.remove except [steps.apply, steps.clear_outgoing, record.forget]
 
+// On a disk like NFS, this call ends by deleting whatever is then at `from`.
+claim before io.Folder.rename_new(_, from, _, _, _) { steps.is_ours(from) }
+
 // Links mods into a game's folder, and puts the original game back.
 type Command =
   | deploy(Selection)   // switch to the list's enabled mods

@@ -32,6 +32,9 @@ spec fn is_aside(path: Str) -> Bool { last first_free returned aside and aside =
 
 spec fn is_in_store(path: Str) -> Bool { path.starts_with(".modlayer/") }
 
+// Whether this is a name of modlayer's own, at which no update puts a file.
+pub spec fn is_ours(path: Str) -> Bool { is_in_store(path) or is_aside(path) }
+
 pub fn apply(game: io.Folder, plan: Plan) -> List<Retired> {
   claim before io.Folder.remove(_, removed, _) { may_delete(removed) }
 

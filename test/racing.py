@@ -4,6 +4,7 @@
 On a disk with no exclusive rename, such as NFS, one file operation can be several system calls. The
 simulated disk never pauses between those, so here strace gives that disk's answer, and pauses.
 """
+import itertools
 import os
 import shutil
 import signal
@@ -14,7 +15,15 @@ from pathlib import Path
 PROGRAM = os.environ["PROGRAM"]
 DEPLOY = ["deploy", "game", "mods", "list"]
 RESTORE = ["restore", "game"]
-NFS = ["-e", "inject=renameat2:error=EINVAL"]
+
+# What strace has to answer for each disk, and the calls that can then change a name.
+DISKS = [
+    ([], ["renameat2", "renameat", "unlinkat", "symlinkat"]),
+    (["-e", "inject=renameat2:error=EINVAL"], ["linkat", "renameat", "unlinkat", "symlinkat"]),
+]
+
+# A overrides the game at the first, and B at the second.
+PATHS = ["cfg/server", "cfg/extra"]
 
 
 def write(path, text):
@@ -22,10 +31,10 @@ def write(path, text):
     Path(path).write_text(text)
 
 
-def update(path):
-    write("new", f"updated {path}")
-    Path("game", path).parent.mkdir(parents=True, exist_ok=True)
-    os.replace("new", f"game/{path}")
+def update():
+    for path in PATHS:
+        write("new", f"updated {path}")
+        os.replace("new", f"game/{path}")
 
 
 def run(disk, command):
@@ -59,9 +68,26 @@ if not shutil.which("strace") or subprocess.call(["strace", "-o", os.devnull, "t
     write(os.environ["SKIP_FILE"], "strace can't be run here")
     sys.exit()
 
-write("game/cfg/server", "plain")
-write("mods/A/cfg/server", "a")
-write("list", "A")
-run(NFS, DEPLOY)
-assert interrupt(NFS, RESTORE, "linkat", 1, lambda: update("cfg/server"))
-assert Path("game/cfg/server").read_text() == "updated cfg/server"
+for path in PATHS:
+    write(f"mods/A/{path}", "a")
+write("mods/B/cfg/extra", "b")
+write("list", "A\nB")
+
+for (disk, calls), command in itertools.product(DISKS, [DEPLOY, ["drop", "game", "A"], RESTORE]):
+    pauses = 0
+    for call in calls:
+        for number in itertools.count(1):
+            shutil.rmtree("game", ignore_errors=True)
+            write("game/cfg/server", "plain")
+            if command != DEPLOY:
+                run(disk, DEPLOY)
+            if not interrupt(disk, command, call, number, update):
+                break
+
+            pauses += 1
+            run(disk, RESTORE)
+            found = {f"cfg/{file.name}": file.read_text() for file in Path("game/cfg").iterdir()}
+            wanted = {path: f"updated {path}" for path in PATHS}
+            assert found == wanted, (disk, command, call, number, found)
+
+    assert pauses > 0
