@@ -1,7 +1,7 @@
 # Notes
 
 ## Open questions
-- A drop is said to put back the originals that the mod displaced. Where a remaining mod supplies the same path, rule 2 comes first, so that mod's file is linked and the original stays stored. Is that what's wanted?
+- On a disk with neither an exclusive rename nor hard links, Linux can't put an original back without replacing a file that arrives at that instant. NFS has hard links, except to a file that Linux won't let this user link. modlayer looks just before it renames, which leaves that gap in rule 16. Refusing would break rule 1, and so would copying. Is that the right choice?
 
 ## Rules that must always hold
 1. Removing every mod gives me back my original files exactly.
@@ -19,6 +19,7 @@
 13. After a drop, no link that modlayer made leads to that mod's files.
 14. Dropping every mod, in any order, leaves the game just as a restore would.
 15. Wherever a drop is killed, either nothing has changed or `recover` finishes it.
+16. On any disk, whenever an update lands during a switch, modlayer deletes none of the update's files, and a restore still works.
 
 ## Other rules
 - The first line of the list ranks highest.

@@ -20,6 +20,7 @@ claim never uses files except [
   files.read,
   io.Folder.open_to_edit,
   io.Folder.lock,
+  io.Folder.rename,
   io.Folder.rename_new,
   io.Folder.remove,
   io.Folder.make_folders,
@@ -34,6 +35,11 @@ claim never uses io.Folder.remove except [steps.apply, steps.clear_outgoing, rec
 
 // On a disk like NFS, this call ends by deleting whatever is then at `from`.
 claim before io.Folder.rename_new(_, from, _, _, _) { steps.is_ours(from) }
+
+// On any disk, this one replaces whatever is at `to`.
+claim before io.Folder.rename(_, _, to, _, _) {
+  steps.is_ours(to) and last io.Folder.exists(path: to) returned false
+}
 
 // Links mods into a game's folder, and puts the original game back.
 type Command =

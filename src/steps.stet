@@ -40,10 +40,13 @@ pub fn apply(game: io.Folder, plan: Plan) -> List<Retired> {
 
   // Outside the store, only what the plan names is moved, removed or linked.
   claim before io.Folder.rename_new(_, from, to, _, _) {
-    is_in_store(from)
-      or (plan.store.has(from) and to == "{originals_folder}/{from}")
-      or (plan.unlink.has(from) and (to == "{outgoing_folder}/{from}" or is_aside(to)))
-      or (is_aside(from) and plan.unlink.has(to))
+    is_in_store(from) or (is_aside(from) and plan.unlink.has(to))
+  }
+
+  claim before io.Folder.rename(_, from, to, _, _) {
+    last io.Folder.exists(path: to) returned false
+      and ((plan.store.has(from) and to == "{originals_folder}/{from}")
+        or (plan.unlink.has(from) and (to == "{outgoing_folder}/{from}" or is_aside(to))))
   }
 
   claim before io.Folder.remove_folder_if_empty(_, folder, _) {
@@ -65,7 +68,7 @@ pub fn apply(game: io.Folder, plan: Plan) -> List<Retired> {
   game.sync_all(parents_of(plan.remove_folders))
 
   make_folders(game, plan.make_folders)
-  move_all(game, plan.store.map(path => Move { from: path, to: "{originals_folder}/{path}" }))
+  store_all(game, plan.store)
   move_all(game, plan.put_back.map((path, home) => Move {
     from: "{originals_folder}/{path}",
     to: home,
@@ -77,6 +80,20 @@ pub fn apply(game: io.Folder, plan: Plan) -> List<Retired> {
   game.sync_all(parents_of(plan.link.keys()))
 
   retired
+}
+
+fn store_all(game: io.Folder, files: [Text]) {
+  moves = files.map(path => Move { from: path, to: "{originals_folder}/{path}" })
+  make_destinations(game, moves)
+  for move in moves { take_out(game, move.from, move.to) }
+  sync_moves(game, moves)
+}
+
+// Moves whatever is at a path of the game's to a name of ours, in one step. On a disk like NFS,
+// `rename_new` takes two, and would delete an update's file that came between them.
+fn take_out(game: io.Folder, path: Str, to: Str) {
+  if game.exists(to) { fail game.error(to, :exists) }
+  game.rename(path, to, durable: false)
 }
 
 // Moves these paths out of one of the store's folders, to be kept with the superseded files.
@@ -127,11 +144,7 @@ fn unlink(game: io.Folder, links: [Text]) -> List<Retired> {
   moves = links.map(path => Move { from: path, to: "{outgoing_folder}/{path}" })
   make_destinations(game, moves)
   for move in moves {
-    game.rename_new(
-      move.from,
-      move.to,
-      durable: false,
-    ) catch io.Error { reason: :cross_device, .. } {
+    take_out(game, move.from, move.to) catch io.Error { reason: :cross_device, .. } {
       unlink_in_own_folder(game, move.from)
     }
   }
@@ -146,7 +159,7 @@ fn unlink_in_own_folder(game: io.Folder, link: Str) {
   if not is_our_link(game, link) { return }
 
   aside = first_free(game, join(parent_of(link), aside_name))
-  game.rename_new(link, aside, durable: false)
+  take_out(game, link, aside)
   if is_our_link(game, aside) {
     game.remove(aside, durable: false)
   } else {
@@ -160,6 +173,8 @@ pub fn clear_outgoing(game: io.Folder) -> List<Retired> {
 
   var deleted = List<Text>(), returning = List<Move>(), replaced = List<Text>()
   for path in files_below(game, outgoing_folder) {
+    invariant every move in returning { is_in_store(move.from) }
+
     held = "{outgoing_folder}/{path}"
     if is_our_link(game, held) {
       game.remove(held, durable: false)
