@@ -144,6 +144,22 @@ test "a drop passes over a file that its mod has lost" with scenarios {
   })
 }
 
+test "a drop leaves an update's file where a remaining mod has lost its own" with scenarios {
+  with_four_mods(() => {
+    remove_file("mods/Retro/DATA/SEA.DDS")
+    update("Data/Sea.dds", "new sea")
+    output = output_of("drop game Sharp")
+    expect tree("game/Data") == ["Sea.dds = new sea", "Sky.dds = Data/Sky.dds"]
+    expect output == """
+      Retro/DATA/SEA.DDS is missing. Deploy again.
+      Data/Sea.dds was updated. The older file is in .modlayer/superseded/1/Data/Sea.dds
+      Links: 0 made, 2 removed. Originals: 0 stored, 1 put back.
+      Deployed: Soft Shade > Guide > Retro
+
+      """
+  })
+}
+
 test "a drop forgets no file that's still overridden, or whose mods folder is away" with scenarios {
   with_four_skies(() => {
     away = system.any_path(each("mods", "mods/Retro"))
