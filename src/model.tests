@@ -244,20 +244,25 @@ fn Model.current(self, file: File) -> File? {
 
 // The lines about the goal's winners that have changed, and those about the ones that are gone.
 fn Model.notices(self) -> (Text, Text) {
-  var changed = "", missing = ""
+  var changed = "", missing = List<File>()
   for file in @goal.files.sorted_by(file => "{file.owner}/{file.real_path()}") {
     if @goal.files.first_where(higher => same(higher.path, file.path)) != file { continue }
 
     name = "{file.owner}/{file.real_path()}"
     match @current(file) {
-      none => missing.add("{name} is missing. Deploy again.\n")
+      none => missing.push(file)
       some(now) => if now.contents.size != file.contents.size or now.modified != file.modified {
         changed.add("{name} has changed since it was deployed.\n")
       }
     }
   }
 
-  (if changed.is_empty() { changed } else { changed + change_advice }, missing)
+  (if changed.is_empty() { changed } else { changed + change_advice }, missing_lines(missing))
+}
+
+fn missing_lines(files: [File]) -> Text {
+  names = files.map(file => "{file.owner}/{file.real_path()}").sorted()
+  names.map(name => "{name} is missing. Deploy again.\n").join("")
 }
 
 // Expects these lines about the mods' files before all else, and no more of their kind.
@@ -343,7 +348,7 @@ fn Model.write_list(self, mods: [ModName]) -> List<Text> {
 }
 
 // Runs a command that should take the game to `goal`, unless that has a clash.
-fn Model.switch(edit self, arguments: Str, goal: Goal) {
+fn Model.switch(edit self, arguments: Str, goal: Goal, passed_over: List<File> = []) {
   (before, links_before) = (visible_game(), links())
   if @expected(goal) is none {
     expect run_command(arguments).stderr.contains("needs a folder there")
@@ -351,10 +356,14 @@ fn Model.switch(edit self, arguments: Str, goal: Goal) {
     return
   }
 
-  _ = after_notices(
-    output_of(arguments),
-    if arguments == "recover game" { "" } else { @notices().0 },
-  )
+  output = output_of(arguments)
+  if arguments == "recover game" {
+    _ = after_notices(output, "")
+  } else {
+    expect not visible_game().any(line => line.ends_with("-> (nothing)"))
+    _ = after_notices(output, @notices().0 + missing_lines(passed_over))
+  }
+
   @begin(goal)
   @finish()
   for target, link in links() {
@@ -445,30 +454,38 @@ fn Model.kill_switch(edit self, arguments: Str, goal: Goal, operation: u8) {
   if not @is_half_made { @finish() } else if record is none { @forget_folders() }
 }
 
-// What's left of the goal. A file that's gone is passed over, if it would have been uncovered.
-fn Model.goal_without(self, mod: Str) -> Goal {
+// Each path falls to the highest mod that still has its file. The files above that are forgotten.
+fn Model.without_lost(self, goal: Goal) -> Goal {
   var files = List<File>()
-  for file in @goal.files.filter(file => file.owner != mod) {
-    winner = @goal.files.first_where(higher => same(higher.path, file.path))
-    is_uncovered = winner != file and not files.any(higher => same(higher.path, file.path))
-    if not is_uncovered or @current(file) is not none { files.push(file) }
+  for file in goal.files {
+    is_overridden = files.any(higher => same(higher.path, file.path))
+    if is_overridden or @current(file) is not none { files.push(file) }
   }
 
-  Goal { order: @goal.order.filter(other => other != mod), files }
+  Goal { ..goal, files }
+}
+
+fn Goal.without(self, mod: Str) -> Goal {
+  Goal {
+    order: @order.filter(other => other != mod),
+    files: @files.filter(file => file.owner != mod),
+  }
 }
 
 fn Model.drop_mod(edit self, mod: Str, killed_at: u8?) {
   typed = mod.upper_ascii()
   arguments = "drop game {typed}"
+  others = @goal.without(mod)
+  goal = @without_lost(others)
   if @is_half_made or not @goal.order.has(mod) {
     before = tree("game")
     outcome = run_command(arguments)
     expect (outcome.exit_code, outcome.stdout) == (1, "") and tree("game") == before
     expect outcome.stderr.contains(if @is_half_made { "run recover" } else { typed })
   } else if killed_at is some(operation) {
-    @kill_switch(arguments, @goal_without(mod), operation)
+    @kill_switch(arguments, goal, operation)
   } else {
-    @switch(arguments, @goal_without(mod))
+    @switch(arguments, goal, passed_over: others.files.filter(file => not goal.files.has(file)))
   }
 }
 
