@@ -20,6 +20,7 @@
 14. Dropping every mod, in any order, leaves the game just as a restore would.
 15. Wherever a drop is killed, either nothing has changed or `recover` finishes it.
 16. On any disk, whenever an update lands during a switch, modlayer deletes none of the update's files, and a restore still works.
+17. A drop never makes a link to a file that it found lost.
 
 ## Other rules
 - The first line of the list ranks highest.
@@ -51,13 +52,13 @@
 - An update also supersedes an original by putting a folder or a link in its place, or by making a folder above it a real file. Anything else that only stands beside it or its folder, in another case, leaves it an original. A restore then puts it back, and a deploy that overrides it is refused as a clash.
 - A half-made switch needn't be recovered: a deploy or a restore goes on from wherever it stopped. A switch that was killed before it saved its goal has changed nothing, and recovery leaves the old mods.
 - If an update makes the saved goal clash with the game, `recover` and `status` fail and name the clash, though `status` first names the changed and missing files. A restore still works.
-- Changed files come first in the output, then one line of advice, and then, in `status` alone, the missing files. Each group is sorted by the bytes of the printed path. They stop nothing, and change no exit code. A refused command prints none of them, and forgets nothing.
+- Changed files come first in the output, then one line of advice, and then the missing files in `status`, or those that were passed over in a drop. Each group is sorted by the bytes of the printed path. They stop nothing, and change no exit code. A refused command prints none of them, and forgets nothing.
 - Those lines are about the winners of the saved goal, in the mods folder where that deploy found them, even if the new list drops their mod. After any deploy, the files as it found them count as unchanged. A game that an older build deployed has no changed files until after its next deploy.
 - A mod's file is missing if it's gone, can't be looked at, or is no longer a regular file, as when it's now a symbolic link. It isn't if a folder above it was moved and linked back.
 - `recover` goes by the saved goal. It links a file even if the mod has lost it, and doesn't say what has changed.
 - A drop gives each of the mod's paths to the highest remaining mod that supplies it, going by the files and rules that the latest deploy found. A file that it uncovers counts as changed if it differs from what that deploy found, and is named from the next command on.
-- A drop passes over a file that it would uncover if that's gone or no longer a regular file, and forgets it until the next deploy. If the file can't be looked at, or the whole mods folder is gone, it's linked anyway.
-- Older builds didn't record the overridden files. In a game that one deployed, a drop is refused until the next deploy if the mod has links, and a lower mod can't be listed or has any file that isn't deployed. A rule could have placed that file under one of those links.
+- A file is lost if it's gone or no longer a regular file. It isn't if it can't be looked at, or the mods folder can't be listed. A drop neither names nor forgets a lost file that stays overridden, and doesn't name the dropped mod's. A mod that has lost every file still counts as deployed.
+- Older builds didn't record the overridden files. In a game that one deployed, a drop is refused until the next deploy if the mod has links, and a lower mod can't be listed or has any file that isn't deployed. A rule could have placed that file under one of those links. The same goes for a remaining mod that has lost a deployed file, and the remaining mods below it.
 - Like a deploy, a drop remakes the other mods' deleted links, and is refused if an update clashes with a mod that remains.
 - A switch, even a restore, stops with nothing lost on a full disk, or at a folder of the game's that it can't read. It works once that's mended.
 - The files that a switch displaces have to be on the same file system as the top of the game. Otherwise it stops with nothing lost.

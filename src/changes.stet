@@ -2,6 +2,7 @@
 import file_details
 import io
 import system
+import ./names { key_of }
 import ./ranking { Source, Stamp }
 import ./record { Goal }
 
@@ -24,12 +25,38 @@ pub fn Changes.since(deployed: Goal) -> Changes {
   changes
 }
 
-// Whether a file is known to be gone, from a mods folder that's still there. A disk error shows
-// nothing of the kind.
-pub fn is_lost(library: Str, file: Source) -> Bool {
+// Finds the winners that are lost, and below each, the lost files down to one that's still there.
+pub fn lost_files(goal: Goal) -> Set<Source> {
+  var lost = Set<Source>(), unfilled = Set<Text>()
+  for key, winner in goal.winners {
+    if not is_gone(goal.library, winner) { continue }
+    lost.add(winner)
+    unfilled.add(key)
+  }
+
+  if lost.is_empty() { return lost }
+
+  for file in goal.overridden else [] {
+    key = key_of(file.in_game())
+    if not unfilled.has(key) { continue }
+    if is_gone(goal.library, file) { lost.add(file) } else { unfilled.swap_remove(key) }
+  }
+
+  // This comes last, since the mods' disk may be unmounted at any moment.
+  if has_anything(goal.library) { lost } else { Set() }
+}
+
+// Whether a file is known to be gone. A disk error shows nothing of the kind.
+fn is_gone(library: Str, file: Source) -> Bool {
   path = system.any_path("{library}/{file.in_library()}")
   found = file_details.metadata(path, follow: false) catch _ { return false }
-  found?.kind != :file and (io.stat(system.any_path(library)) catch _ { none })?.kind == :folder
+  found?.kind != :file
+}
+
+// A disk that isn't mounted leaves an empty folder, or none.
+fn has_anything(library: Str) -> Bool {
+  installed = io.list_names(system.any_path(library)) catch _ { return false }
+  not installed.is_empty()
 }
 
 // Whether a mod's folder can be listed, and has no file but those that are deployed.

@@ -6,7 +6,13 @@ import ./names { key_of }
 import ./ranking { Mod, Source, are_by_key, is_in_any }
 import ./record { Goal, Record }
 
-pub type Refusal = half_made | not_deployed(typed: Text) | unrecorded(mod: Text)
+pub data Remainder { goal: Goal, lost: Set<Source> }
+
+pub type Refusal =
+  | half_made
+  | not_deployed(typed: Text)
+  | unrecorded(mod: Text)
+  | unrecorded_below_lost(mod: Text)
 
 pub Refusal is Shown {
   fn text(self) -> LogLine {
@@ -15,19 +21,37 @@ pub Refusal is Shown {
       :not_deployed(typed) => system.unquoted_line("no deployed mod is named {typed}")
       :unrecorded(mod) =>
         "an older build didn't record which files {mod} overrides; deploy again, and then drop it"
+      :unrecorded_below_lost(mod) =>
+        "an older build didn't record what a lost file of {mod} overrides; deploy again first"
     }
   }
 }
 
-pub fn remaining_goal(before: Record, typed: Str) -> Goal {
-  claim if succeeds { is_drop_of(before, typed, result) }
+pub fn Remainder.of(before: Record, typed: Str) -> Remainder {
+  claim if succeeds {
+    is_drop_of(before, typed, result.goal) and avoids_lost(result.goal)
+  }
 
   if not before.is_finished { fail Refusal.half_made }
 
   goal = before.goal
   mod = deployed_name(goal.mods, typed) else fail Refusal.not_deployed(typed)
-  overridden = goal.overridden else return remaining_of_older_build(goal, mod)
-  without_mod(goal, mod, without_lost(overridden, goal, mod))
+  if may_override_unrecorded(goal, mod) { fail Refusal.unrecorded(mod) }
+
+  others = reranked(goal, goal.mods.filter(other => other != mod), Set())
+  lost = changes.lost_files(others)
+  damaged = Set.of(lost.map(file => file.mod))
+  if others.mods.first_where(other => damaged.has(other)) is some(highest)
+      and may_override_unrecorded(others, highest) {
+    fail Refusal.unrecorded_below_lost(highest)
+  }
+
+  Remainder { goal: passing_over(others, lost), lost }
+}
+
+// Whether no link is to lead to a file that was just found lost.
+pub spec fn avoids_lost(goal: Goal) -> Bool {
+  last changes.lost_files returned lost and every _, winner in goal.winners { not lost.has(winner) }
 }
 
 pub spec fn is_drop_of(before: Record, typed: Str, after: Goal) -> Bool {
@@ -38,15 +62,13 @@ pub spec fn is_drop_of(before: Record, typed: Str, after: Goal) -> Bool {
 }
 
 // An older build saved neither the overridden files nor the rules, which can place a file anywhere.
-// So any file of a lower mod's that isn't deployed may be next at one of the dropped mod's paths.
-fn remaining_of_older_build(goal: Goal, dropped: Str) -> Goal {
-  rank = goal.mods.find(dropped) else panic("the dropped mod was found among these")
-  if goal.winners.any((_, winner) => winner.mod == dropped)
-      and not goal.mods[rank + 1..].all(lower => changes.is_wholly_deployed(goal, lower)) {
-    fail Refusal.unrecorded(dropped)
-  }
+// So any file of a lower mod's that isn't deployed may be next at one of this mod's paths.
+fn may_override_unrecorded(goal: Goal, mod: Str) -> Bool {
+  if goal.overridden is not none { return false }
 
-  Goal { ..without_mod(goal, dropped, []), overridden: none }
+  rank = goal.mods.find(mod) else panic("the mod was found among these")
+  goal.winners.any((_, winner) => winner.mod == mod)
+    and not goal.mods[rank + 1..].all(lower => changes.is_wholly_deployed(goal, lower))
 }
 
 // A name with a control character may also be typed as the status shows it.
@@ -56,36 +78,33 @@ fn deployed_name(mods: [Text], typed: Str) -> Text? {
     else mods.first_where(mod => key_of(replace_control_chars(mod)) == key)
 }
 
-// Leaves out each lost file that a drop would uncover, since its link would hide a working file.
-fn without_lost(overridden: [Source], goal: Goal, dropped: Str) -> List<Source> {
-  var kept = List<Source>(), refilled = Set<Text>()
-  for file in overridden {
-    key = key_of(file.in_game())
-    if goal.winners.get(key)?.mod == dropped and not refilled.has(key) {
-      if changes.is_lost(goal.library, file) { continue }
-      refilled.add(key)
-    }
-
-    kept.push(file)
-  }
-
-  kept
+// Forgets the lost files, since a link to one would hide a working file.
+fn passing_over(take goal: Goal, lost: Set<Source>) -> Goal {
+  if lost.is_empty() { goal } else { reranked(goal, goal.mods, lost) }
 }
 
-// Ranks the other mods again, from their winners and these overridden files.
-fn without_mod(goal: Goal, dropped: Str, overridden: [Source]) -> Goal {
-  claim if succeeds { is_without(result, goal, dropped) and result.is_ranked() }
+// Ranks these mods again, from the goal's files that aren't lost.
+fn reranked(goal: Goal, mods: [Text], lost: Set<Source>) -> Goal {
+  claim if succeeds {
+    result.library == goal.library
+      and result.mods == mods
+      and are_by_key(result.winners)
+      and every _, winner in result.winners { mods.has(winner.mod) and not lost.has(winner) }
+  }
+
+  claim if succeeds { result.is_ranked() }
 
   // Each file is as the deploy found it, with the same stamp and the same path in the game.
-  claim if succeeds {
+  claim if succeeds and goal.overridden is not none {
     every file: Source {
-      result.has_file(file)
-        == (result.mods.has(file.mod) and (goal.winners.values().has(file) or overridden.has(file)))
+      result.has_file(file) == (goal.has_file(file) and mods.has(file.mod) and not lost.has(file))
     }
   }
 
-  others = goal.mods.filter(mod => mod != dropped)
-  Goal.of(goal.library, regrouped(others, goal.winners.values() + overridden))
+  var files = goal.winners.values() + (goal.overridden else [])
+  files.retain(file => not lost.has(file))
+  ranked = Goal.of(goal.library, regrouped(mods, files))
+  if goal.overridden is none { Goal { ..ranked, overridden: none } } else { ranked }
 }
 
 fn regrouped(mods: [Text], files: [Source]) -> List<Mod> {

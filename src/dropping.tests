@@ -160,6 +160,37 @@ test "a drop leaves an update's file where a remaining mod has lost its own" wit
   })
 }
 
+test "a lost file's path falls past the dropped mod, and other lost files" with scenarios {
+  with_four_skies(() => {
+    remove_file("mods/Sharp/data/sky.dds")
+    is_map_lost = each(false, true)
+    if is_map_lost { remove_file("mods/Guide/map.png") }
+    mod = if is_map_lost { each("Guide", "Soft Shade") } else { "Guide" }
+    map_line = if mod == "Guide" { "" } else { "Guide/map.png is missing. Deploy again.\n" }
+    expect output_of("drop game '{mod}'")
+      .starts_with("{map_line}Sharp/data/sky.dds is missing. Deploy again.\nLinks: ")
+    expect visible_game().has("Data/Sky.dds -> Retro/DATA/SKY.DDS")
+
+    write_files(["mods/Sharp/data/sky.dds", "mods/Guide/map.png"])
+    _ = output_of("drop game Retro")
+    expect visible_game().has("Data/Sky.dds = Data/Sky.dds")
+  })
+}
+
+test "an empty mods folder costs no link" with scenarios {
+  with_four_skies(() => {
+    main_host().run_function(() => {
+      io.rename_new("mods", "away")
+      io.make_folders("mods")
+    })
+
+    expect output_of("drop game Sharp").lines()[0]
+      == "Links: 1 made, 2 removed. Originals: 0 stored, 0 put back."
+    main_host().run_function(() => io.rename("away", "mods"))
+    expect tree("game/Data") == ["Sea.dds -> Retro/DATA/SEA.DDS", "Sky.dds -> Guide/map.png"]
+  })
+}
+
 test "a drop forgets no file that's still overridden, or whose mods folder is away" with scenarios {
   with_four_skies(() => {
     away = system.any_path(each("mods", "mods/Retro"))
@@ -174,10 +205,11 @@ test "a drop forgets no file that's still overridden, or whose mods folder is aw
 
 test "a file that can't be looked at isn't taken for lost" with scenarios {
   with_four_skies(() => {
-    main_host().run_function(() => file_details.chmod("mods/Guide", 0))
-    _ = output_of("drop game Sharp")
-    main_host().run_function(() => file_details.chmod("mods/Guide", 0o755))
-    expect visible_game().has("Data/Sky.dds -> Guide/map.png")
+    locked = system.any_path(each("mods/Guide", "mods/Retro"))
+    main_host().run_function(() => file_details.chmod(locked, 0))
+    expect output_of("drop game Sharp").starts_with("Links: ")
+    main_host().run_function(() => file_details.chmod(locked, 0o755))
+    expect tree("game/Data") == ["Sea.dds -> Retro/DATA/SEA.DDS", "Sky.dds -> Guide/map.png"]
   })
 }
 
@@ -337,6 +369,21 @@ test "if it may be, it's refused until the next deploy" with scenarios {
     _ = output_of("deploy game mods list")
     _ = output_of("drop game sharp")
     expect visible_game().has("Data/Sky.dds -> Guide/map.png")
+  })
+}
+
+test "an older build's lost file is passed over, unless it may be overriding another"
+    with scenarios {
+  with_four_mods(() => {
+    forget_overridden()
+    for path in ["Sharp/data/sky.dds", "Retro/DATA/SEA.DDS"] { remove_file("mods/{path}") }
+    expect_refusal(
+      "drop game Retro",
+      "an older build didn't record what a lost file of Sharp overrides; deploy again first",
+    )
+
+    _ = output_of("drop game Guide")
+    expect tree("game/Data").first_items(2) == ["Sea.dds = Data/Sea.dds", "Sky.dds = Data/Sky.dds"]
   })
 }
 

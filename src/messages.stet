@@ -14,7 +14,7 @@ pub fn outcome_text(outcome: Outcome) -> Text {
       + "Originals: {plan.store.size} stored, {plan.put_back.size} put back."
   )
   lines.push(mods_line(outcome.mods))
-  printable(changed_lines(outcome.changed) + lines)
+  printable(changed_lines(outcome.changed) + missing_lines(outcome.lost) + lines)
 }
 
 pub fn plan_text(plan: Plan) -> Text {
@@ -39,8 +39,11 @@ pub fn status_text(record: Record, repairs: Plan) -> Text {
 }
 
 pub fn changes_text(changes: Changes) -> Text {
-  missing = in_printed_order(changes.missing).map(path => "{path} is missing. Deploy again.")
-  printable(changed_lines(changes.changed) + missing)
+  printable(changed_lines(changes.changed) + missing_lines(changes.missing))
+}
+
+fn missing_lines(paths: [Text]) -> List<Text> {
+  in_printed_order(paths).map(path => "{path} is missing. Deploy again.")
 }
 
 fn changed_lines(paths: [Text]) -> List<Text> {

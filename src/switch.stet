@@ -2,7 +2,7 @@
 import io
 import ./changes { Changes }
 import ./course { Course }
-import ./dropping { is_drop_of, remaining_goal }
+import ./dropping { Remainder, avoids_lost, is_drop_of }
 import ./layout { Layout }
 import ./moved { checked_record, checked_survey, is_in_place }
 import ./names { folders_of, is_inside, key_of, store }
@@ -16,6 +16,7 @@ pub data Outcome {
   plan: Plan,
   retired: List<Retired>,
   changed: List<Text> = [],  // the mods' files that changed while they were deployed
+  lost: List<Text> = [],     // those that a drop passed over
 }
 
 pub data HalfMade { cause: io.Error }
@@ -33,9 +34,11 @@ pub fn switch_to(game: io.Folder, goal: Goal) -> Outcome {
 pub fn drop(game: io.Folder, mod: Str) -> Outcome {
   // No switch begins unless the last one is finished, and the mod is deployed.
   claim before run(_, saved, goal) { is_drop_of(saved, mod, goal) }
+  claim before run(_, _, goal) { avoids_lost(goal) }
 
   before = resume(game)
-  run_noting_changes(game, before, remaining_goal(before, mod))
+  Remainder { goal, lost } = Remainder.of(before, mod)
+  Outcome { ..run_noting_changes(game, before, goal), lost: lost.map(file => file.in_library()) }
 }
 
 fn run_noting_changes(game: io.Folder, before: Record, goal: Goal) -> Outcome {
