@@ -160,6 +160,78 @@ test "a drop leaves an update's file where a remaining mod has lost its own" wit
   })
 }
 
+test "the status doesn't say that a deploy would link a lost file" with scenarios {
+  with_four_mods(() => {
+    remove_file("mods/Retro/DATA/SEA.DDS")
+    start = "Retro/DATA/SEA.DDS is missing. Deploy again.\n"
+      + "Deployed: Sharp > Soft Shade > Guide > Retro\n"
+      + "The game has changed since. Deploying again would:\n"
+    expect output_of("status game") == "{start}  unlink Data/Sea.dds\n  put back Data/Sea.dds\n"
+
+    update("Data/Sea.dds", "new sea")
+    expect output_of("status game") == "{start}  set aside the older original of Data/Sea.dds\n"
+  })
+}
+
+// Deploying onto the mods folder turns its files into links.
+test "a file that has become a link is lost until the next deploy" with scenarios {
+  files: List<(Str, [u8])> = [("list", "Sharp\nRetro\nDusk\n"), ("spoil", "Spoil\n")]
+  scenarios.run(main.main, autostart: false, files: files, () => {
+    for name in ["Sky", "Sea", "Sun"] {
+      write_files(["game/Data/{name}.dds", "mods/Retro/Data/{name}.dds"])
+    }
+
+    write_files([
+      "mods/Sharp/data/sky.dds", "mods/Retro/Data/tex/rock.dds", "mods/Dusk/DATA/SEA.DDS",
+    ])
+    all_three = "Deployed: Sharp > Retro > Dusk\n"
+    expect output_of("deploy game mods list")
+      == "Links: 4 made, 0 removed. Originals: 3 stored, 0 put back.\n{all_three}"
+
+    write_file("spoilers/Spoil/Retro/Data/Sun.dds", "spoiled")
+    expect output_of("deploy mods spoilers spoil")
+      == "Links: 1 made, 0 removed. Originals: 1 stored, 0 put back.\nDeployed: Spoil\n"
+    expect output_of("status game") == """
+      Retro/Data/Sun.dds is missing. Deploy again.
+      Deployed: Sharp > Retro > Dusk
+      The game has changed since. Deploying again would:
+        unlink Data/Sun.dds
+        put back Data/Sun.dds
+
+      """
+
+    for name in ["Sky", "Sea"] {
+      write_file("spoilers/Spoil/Retro/Data/{name}.dds", "spoiled")
+    }
+
+    expect output_of("deploy mods spoilers spoil")
+      == "Links: 2 made, 0 removed. Originals: 2 stored, 0 put back.\nDeployed: Spoil\n"
+    rock = links().last()
+    expect output_of("drop game Sharp") == """
+      Retro/Data/Sea.dds is missing. Deploy again.
+      Retro/Data/Sky.dds is missing. Deploy again.
+      Retro/Data/Sun.dds is missing. Deploy again.
+      Links: 1 made, 3 removed. Originals: 0 stored, 2 put back.
+      Deployed: Retro > Dusk
+
+      """
+    expect links().last() == rock
+      and tree("game/Data") == [
+        "Sea.dds -> Dusk/DATA/SEA.DDS",
+        "Sky.dds = Data/Sky.dds",
+        "Sun.dds = Data/Sun.dds",
+        "tex/",
+        "tex/rock.dds -> Retro/Data/tex/rock.dds",
+      ]
+    expect output_of("status game") == "Deployed: Retro > Dusk\n"
+
+    expect output_of("restore mods")
+      == "Links: 0 made, 3 removed. Originals: 0 stored, 3 put back.\nNo mods are deployed.\n"
+    expect output_of("deploy game mods list")
+      == "Links: 3 made, 1 removed. Originals: 2 stored, 0 put back.\n{all_three}"
+  })
+}
+
 test "a lost file's path falls past the dropped mod, and other lost files" with scenarios {
   with_four_skies(() => {
     remove_file("mods/Sharp/data/sky.dds")
