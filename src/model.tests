@@ -84,6 +84,8 @@ data File { owner: Text, path: Text, contents: Text, modified: Int = 0, from: Te
 
 fn File.real_path(self) -> Text { @from else @path }
 
+fn File.name(self) -> Text { "{@owner}/{@real_path()}" }
+
 // The enabled mods, and the files that they had when a switch began, both highest rank first.
 data Goal { order: List<Text> = [], files: List<File> = [] }
 
@@ -245,14 +247,11 @@ fn Model.current(self, file: File) -> File? {
 // The lines about the goal's winners that have changed, and those about the ones that are gone.
 fn Model.notices(self) -> (Text, Text) {
   var changed = "", missing = List<File>()
-  for file in @goal.files.sorted_by(file => "{file.owner}/{file.real_path()}") {
-    if @goal.files.first_where(higher => same(higher.path, file.path)) != file { continue }
-
-    name = "{file.owner}/{file.real_path()}"
+  for file in @goal.winners().sorted_by(file => file.name()) {
     match @current(file) {
       none => missing.push(file)
       some(now) => if now.contents.size != file.contents.size or now.modified != file.modified {
-        changed.add("{name} has changed since it was deployed.\n")
+        changed.add("{file.name()} has changed since it was deployed.\n")
       }
     }
   }
@@ -261,7 +260,7 @@ fn Model.notices(self) -> (Text, Text) {
 }
 
 fn missing_lines(files: [File]) -> Text {
-  names = files.map(file => "{file.owner}/{file.real_path()}").sorted()
+  names = files.map(file => file.name()).sorted()
   names.map(name => "{name} is missing. Deploy again.\n").join("")
 }
 
@@ -277,13 +276,32 @@ fn after_notices(output: Str, notices: Str) -> Text {
 fn Model.check_status(self) -> Text {
   (changed, missing) = @notices()
   outcome = run_command("status game")
-  if @expected(@goal) is none {
+  goal = if @is_half_made { @goal } else { @without_lost(@goal) }
+  if @expected(goal) is none {
     expect outcome.exit_code == 1 and outcome.stderr.contains("needs a folder there")
   } else {
     expect (outcome.exit_code, outcome.stderr) == (0, "")
+    expect linked_after(outcome.stdout) == goal.winners().map(file => file.name()).sorted()
   }
 
   after_notices(outcome.stdout, changed + missing)
+}
+
+// The mods' files that would have links, once the steps in this status had been taken.
+fn linked_after(status: Str) -> List<Text> {
+  steps = status.lines()
+  var targets = steps.filter(step => step.starts_with("  link ")).map(step => "{step}")
+  for target, link in links() {
+    if not steps.has("  unlink {link.name}") { targets.push(target.utf8_lossy()) }
+  }
+
+  targets
+    .map(target => "{target.cut_text("/mods/").1 else panic("a link leads to no mod")}")
+    .sorted()
+}
+
+fn Goal.winners(self) -> List<File> {
+  @files.filter(file => @files.first_where(higher => same(higher.path, file.path)) == file)
 }
 
 fn Model.goal_of(self, order: [Text]) -> Goal {
@@ -416,7 +434,12 @@ fn Model.finish(edit self) {
   expect in_any_case(folders) == in_any_case(@game_folders() + Set.of(in_any_case(added)).keys())
 
   expect superseded_files() == @superseded.map(file => @line_for(file)).sorted()
-  expect @check_status()
+
+  // Only a recovery that linked a lost file leaves anything for a deploy to do.
+  status = @check_status()
+  (deployed, steps) = status.cut_text("The game has changed since. Deploying again would:\n")
+  expect (steps is none) == (@without_lost(@goal) == @goal)
+  expect deployed
     == if @goal.order.is_empty() {
       "No mods are deployed.\n"
     } else {
