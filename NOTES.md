@@ -20,7 +20,7 @@
 14. Dropping every mod, in any order, leaves the game just as a restore would.
 15. Wherever a drop is killed, either nothing has changed or `recover` finishes it.
 16. On any disk, whenever an update lands during a switch, modlayer deletes none of the update's files, and a restore still works.
-17. A drop never makes a link to a file that it found lost.
+17. A drop never makes a link to a file that it found lost, and `status` never says that a deploy would.
 
 ## Other rules
 - The first line of the list ranks highest.
@@ -55,7 +55,7 @@
 - Changed files come first in the output, then one line of advice, and then the missing files in `status`, or those that were passed over in a drop. Each group is sorted by the bytes of the printed path. They stop nothing, and change no exit code. A refused command prints none of them, and forgets nothing.
 - Those lines are about the winners of the saved goal, in the mods folder where that deploy found them, even if the new list drops their mod. After any deploy, the files as it found them count as unchanged. A game that an older build deployed has no changed files until after its next deploy.
 - A mod's file is missing if it's gone, can't be looked at, or is no longer a regular file, as when it's now a symbolic link. It isn't if a folder above it was moved and linked back.
-- `recover` goes by the saved goal. It links a file even if the mod has lost it, and doesn't say what has changed.
+- `recover` goes by the saved goal. It links a file even if the mod has lost it, and doesn't say what has changed. The steps in the status of a half-made switch are the same. In any other status, they pass over lost files as a drop does, and in an older build's game they give such a path to the game.
 - A drop gives each of the mod's paths to the highest remaining mod that supplies it, going by the files and rules that the latest deploy found. A file that it uncovers counts as changed if it differs from what that deploy found, and is named from the next command on.
 - A file is lost if it's gone or no longer a regular file. It isn't if it can't be looked at, or the mods folder can't be listed. A drop neither names nor forgets a lost file that stays overridden, and doesn't name the dropped mod's. A mod that has lost every file still counts as deployed.
 - Older builds didn't record the overridden files. In a game that one deployed, a drop is refused until the next deploy if the mod has links, and a lower mod can't be listed or has any file that isn't deployed. A rule could have placed that file under one of those links. The same goes for a remaining mod that has lost a deployed file, and the remaining mods below it.

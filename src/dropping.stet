@@ -1,4 +1,4 @@
-// Works out the goal that's left when one mod is dropped from a deployed game.
+// Works out what's left of a deployed game's goal, when a mod is dropped or has lost files.
 import printf { replace_control_chars }
 import system
 import ./changes
@@ -47,6 +47,12 @@ pub fn Remainder.of(before: Record, typed: Str) -> Remainder {
   }
 
   Remainder { goal: passing_over(others, lost), lost }
+}
+
+pub fn without_lost(goal: Goal) -> Goal {
+  claim if succeeds { avoids_lost(result) }
+
+  passing_over(goal, changes.lost_files(goal))
 }
 
 // Whether no link is to lead to a file that was just found lost.

@@ -3,6 +3,7 @@ import error
 import io
 import unix
 import ./changes { Changes }
+import ./dropping
 import ./layout { Clash }
 import ./library
 import ./messages
@@ -116,8 +117,13 @@ fn inspect<E>(folder: Path, describe: fn(io.Folder, Record) -> Text fails E) -> 
 }
 
 fn status(game: io.Folder, saved: Record) -> Text {
-  notices = messages.changes_text(Changes.since(saved.goal))
-  repairs = switch.preview(game, saved, saved.goal) catch Clash(clash) {
+  changes = Changes.since(saved.goal)
+  notices = messages.changes_text(changes)
+
+  // A deploy wouldn't find a lost file, but a recovery would link it.
+  skips_lost = saved.is_finished and not changes.missing.is_empty()
+  goal = if skips_lost { dropping.without_lost(saved.goal) } else { saved.goal }
+  repairs = switch.preview(game, saved, goal) catch Clash(clash) {
     io.write_stdout(notices)  // The update that caused the clash may have spoiled a mod too.
     fail clash
   }

@@ -952,8 +952,14 @@ test "a game that an earlier build deployed has no changed files until it's depl
     write_file("game/.modlayer/record.json", earlier_record)
     write_file("mods/Sharp/data/sky.DDS", "patched")
     remove_file("mods/Sharp/data/Trees/oak.nif")
-    expect output_of("status game")
-      == "Sharp/data/Trees/oak.nif is missing. Deploy again.\nDeployed: Sharp\n"
+    expect output_of("status game") == """
+      Sharp/data/Trees/oak.nif is missing. Deploy again.
+      Deployed: Sharp
+      The game has changed since. Deploying again would:
+        unlink Data/Trees/oak.nif
+        remove Data/Trees/
+
+      """
     expect output_of("deploy game mods sharp").starts_with("Links: ")
 
     write_file("mods/Sharp/data/sky.DDS", "patched again")

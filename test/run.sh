@@ -84,6 +84,9 @@ Sharp/data/sky.dds has changed since it was deployed.
 If a game update did that, verify the game's files with no mods deployed, and reinstall the mod.
 Sharp/$long_name is missing. Deploy again.
 Deployed: Sharp > Retro
+The game has changed since. Deploying again would:
+  unlink $long_name
+  put back $long_name
 END
 
 # A folder that's moved and linked back has to be in its place for a restore.
