@@ -1,0 +1,60 @@
+// Runs the real main, and looks at who can read the game's files.
+import file_details
+import io
+import system
+import server/scenarios { main_host, write_file }
+import ./machine { output_of, update, write_files }
+import ./main
+import ./names
+
+const group = 0o040
+const others = 0o004
+
+fn with_server(scene: fn()) {
+  scenarios.run(main.main, autostart: false, files: [("list", "A\nB")], () => {
+    write_files(["mods/A/cfg/net/server", "mods/B/sky"])
+    write_file("game/cfg/net/server", "secret")
+    scene()
+  })
+}
+
+fn chmod(path: Str, mode: Int) {
+  main_host().run_function(() => file_details.chmod(system.any_path("game/{path}"), mode))
+}
+
+fn mode_of(path: Str) -> Int {
+  found = main_host().run_function(() => {
+    file_details.metadata(system.any_path("game/{path}"), follow: false)
+  })
+
+  found?.mode else panic("nothing is there")
+}
+
+// The read bits of those who can get at a secret, anywhere in the game's folder.
+fn readers() -> Int {
+  secrets = main_host().run_function(() => io.walk("game", _ => true).filter(entry => {
+    entry.stat.kind is :file and io.read_text(entry.path).starts_with("secret")
+  }))
+
+  var found = 0
+  for secret in secrets {
+    var allowed = mode_of(secret.name) & (group | others)
+    for folder in names.folders_above(secret.name) { allowed &= mode_of(folder) << 2 }
+    found |= allowed
+  }
+
+  found
+}
+
+test "a private folder's file is still private when it's stored or superseded" with scenarios {
+  with_server(() => {
+    expect readers() == (group | others)
+    chmod("cfg", 0o700)
+    _ = output_of("deploy game mods list")
+    expect readers() == 0
+
+    update("cfg/net/server", "new")
+    _ = output_of("restore game")
+    expect readers() == 0
+  })
+}
