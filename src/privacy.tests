@@ -3,7 +3,7 @@ import file_details
 import io
 import system
 import server/scenarios { main_host, write_file }
-import ./machine { output_of, update, write_files }
+import ./machine { interrupt, output_of, update, write_files }
 import ./main
 import ./names
 
@@ -56,5 +56,56 @@ test "a private folder's file is still private when it's stored or superseded" w
     update("cfg/net/server", "new")
     _ = output_of("restore game")
     expect readers() == 0
+  })
+}
+
+table Mode | bits: Int {
+  private  | 0o700
+  shared   | 0o750
+  public   | 0o755
+}
+
+table Switch | arguments: Str {
+  deploy     | "deploy game mods list"
+  drop_a     | "drop game A"
+  drop_b     | "drop game B"
+  restore    | "restore game"
+}
+
+// What happens to a game between two switches.
+type Mishap = nothing | updated | folder_deleted | folder_renamed | inner_folder_deleted
+
+fn Mishap.befall(self) {
+  match self {
+    :nothing => {}
+    :updated => update("cfg/net/server", "secret, updated")
+    :folder_deleted => main_host().run_function(() => io.remove_tree("game/cfg"))
+    :folder_renamed => main_host().run_function(() => io.rename_new("game/cfg", "game/cfg.old"))
+    :inner_folder_deleted => main_host().run_function(() => io.remove_tree("game/cfg/net"))
+  }
+}
+
+test "at no moment of a switch can anyone read a file who couldn't before" (
+  outer: Mode,
+  inner: Mode,
+  mishap: Mishap,
+  second: Switch,
+  operation: u8,
+) with scenarios {
+  with_server(() => {
+    chmod("cfg", outer.bits)
+    chmod("cfg/net", inner.bits)
+    before = readers()
+    for at, switch in [Switch.deploy, second, Switch.restore] {
+      _ = interrupt(switch.arguments, Int(operation) + 1, () => {
+        expect (readers() | before) == before
+      })
+
+      expect (readers() | before) == before
+      if at == 0 { mishap.befall() }
+    }
+
+    expect readers() == before
+    expect (mode_of("cfg"), mode_of("cfg/net")) == (outer.bits, inner.bits)
   })
 }
