@@ -2,6 +2,7 @@
 
 ## Open questions
 - On a disk with neither an exclusive rename nor hard links, Linux can't put an original back without replacing a file that arrives at that instant. NFS has hard links, except to a file that Linux won't let this user link. modlayer looks just before it renames, which leaves that gap in rule 16. Refusing would break rule 1, and so would copying. Is that the right choice?
+- If an update replaces a private folder with a public one while an original from it is stored, a restore puts the original in the public one. Rule 1 wants it back, and the game's folders keep their modes, so rule 18 gives way. Should it?
 
 ## Rules that must always hold
 1. Removing every mod gives me back my original files exactly.
@@ -21,6 +22,7 @@
 15. Wherever a drop is killed, either nothing has changed or `recover` finishes it.
 16. On any disk, whenever an update lands during a switch, modlayer deletes none of the update's files, and a restore still works.
 17. A drop never makes a link to a file that it found lost, and `status` never says that a deploy would.
+18. No switch lets anyone read a game's file who couldn't before.
 
 ## Other rules
 - The first line of the list ranks highest.
@@ -48,6 +50,7 @@
 - A link is modlayer's if its target starts with `/./././`, wherever in the game it has been moved. Any other link is an original.
 - A superseded original is kept in `.modlayer/superseded/`, so `.modlayer` outlasts a restore until the player deletes it.
 - If a link is deleted, or it or its folder is renamed, its original returns to its old path. A renamed link is removed.
+- A folder that has to be made again for an original gets the mode, group and ACL that it had when a file was last stored from it, and its owner can write to it. It's private if those can't be set, or the switch is killed just then. Older builds didn't keep them, so for their originals it gets a new folder's usual mode.
 - A real file `SKY` is an update even beside an untouched link `Sky`, so only `SKY` is left after a restore.
 - An update also supersedes an original by putting a folder or a link in its place, or by making a folder above it a real file. Anything else that only stands beside it or its folder, in another case, leaves it an original. A restore then puts it back, and a deploy that overrides it is refused as a clash.
 - A half-made switch needn't be recovered: a deploy or a restore goes on from wherever it stopped. A switch that was killed before it saved its goal has changed nothing, and recovery leaves the old mods.

@@ -1,5 +1,6 @@
 import cli
 import error
+import file_details
 import io
 import unix
 import ./changes { Changes }
@@ -10,6 +11,7 @@ import ./messages
 import ./mod_list
 import ./moved { checked_record, checked_survey }
 import ./originals { Originals }
+import ./privacy
 import ./ranking { Mod }
 import ./record { Goal, Record }
 import ./report
@@ -29,10 +31,14 @@ claim never uses files except [
   io.Folder.sync_all,
   io.Folder.sync_tree,
   unix.FileControl.any_link_in,
+  file_details.copy_permissions,
+  file_details.set_metadata,
   Record.save,
 ]
 
 claim never uses io.Folder.remove except [steps.apply, steps.clear_outgoing, record.forget]
+claim never uses file_details.copy_permissions except [privacy.copy_access]
+claim never uses file_details.set_metadata except [privacy.copy_access, privacy.close_store]
 
 // On a disk like NFS, this call ends by deleting whatever is then at `from`.
 claim before io.Folder.rename_new(_, from, _, _, _) { steps.is_ours(from) }

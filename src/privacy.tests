@@ -1,11 +1,8 @@
 // Runs the real main, and looks at who can read the game's files.
-import file_details
-import io
 import system
-import server/scenarios { main_host, write_file }
-import ./machine { interrupt, output_of, update, write_files }
+import server/scenarios { main_host, run_command, write_file }
+import ./machine { interrupt, output_of, tree, update, write_files }
 import ./main
-import ./names
 
 const group = 0o040
 const others = 0o004
@@ -107,5 +104,53 @@ test "at no moment of a switch can anyone read a file who couldn't before" (
 
     expect readers() == before
     expect (mode_of("cfg"), mode_of("cfg/net")) == (outer.bits, inner.bits)
+  })
+}
+
+test "any switch closes an older build's store" with scenarios {
+  with_server(() => {
+    chmod("cfg", 0o700)
+    _ = output_of("deploy game mods list")
+    update("cfg/net/server", "secret, updated")
+    _ = output_of(each("deploy game mods list", "restore game"))
+    for line in tree("game").filter(line => line.starts_with(store) and line.ends_with("/")) {
+      chmod(line, 0o755)
+    }
+
+    expect readers() == (group | others)
+    has_mods = output_of("status game").starts_with("Deployed")
+    _ = output_of(if has_mods { each(Switch.all).arguments } else { "restore game" })
+    expect readers() == 0
+  })
+}
+
+test "a folder that was closed between two deploys comes back closed" with scenarios {
+  with_server(() => {
+    write_files(["game/cfg/motd", "mods/B/cfg/motd"])
+    write_file("first", "B")
+    _ = output_of("deploy game mods first")
+    chmod("cfg", 0o700)
+    _ = output_of("deploy game mods list")
+    Mishap.folder_deleted.befall()
+    _ = simulate(() => run_command("restore game"))
+    _ = output_of("restore game")
+    expect readers() == 0 and tree("game").has("cfg/net/server = secret")
+  })
+}
+
+test "a file below a read-only folder can be stored" with scenarios {
+  with_server(() => {
+    chmod("cfg", 0o555)
+    for switch in Switch.all { _ = output_of(switch.arguments) }
+    expect mode_of("cfg") == 0o555
+  })
+}
+
+test "a disk that has no modes can still be switched" with scenarios {
+  scenarios.run(main.main, autostart: false, files: [("list", "A\nB")], () => {
+    main_host().edit_disk(disk => { disk.fixed_mode = 0o777 })
+    write_files(["game/cfg/server", "mods/A/cfg/server", "mods/B/sky"])
+    for switch in Switch.all { _ = output_of(switch.arguments) }
+    expect tree("game") == ["cfg/", "cfg/server = cfg/server"]
   })
 }

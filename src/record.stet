@@ -3,6 +3,7 @@ import file_trees
 import io
 import json { Json }
 import ./names { folders_of, has_key, join, key_of, originals_folder, outgoing_folder, store }
+import ./privacy { private }
 import ./ranking { Mod, Source, is_in_any }
 
 const record_file = ".modlayer/record.json"
@@ -104,7 +105,7 @@ fn has_leftovers(game: io.Folder) -> Bool {
 }
 
 pub fn Record.save(self, game: io.Folder) {
-  game.make_folders(store)
+  game.make_folders(store, mode: private)
   game.save(record_file, json.encode(self))
 }
 

@@ -5,9 +5,11 @@ import io
 import system
 import unix { FileControl }
 import ./names {
-  folders_above, join, originals_folder, outgoing_folder, parent_of, superseded_folder,
+  folders_above, folders_of, join, key_of, originals_folder, outgoing_folder, parent_of,
+  superseded_folder,
 }
 import ./plan { Plan }
+import ./privacy { copy_access, private }
 import ./survey { files_below, is_our_link, link_mark }
 
 // A file that a newer one replaced at `path`.
@@ -61,20 +63,22 @@ pub fn apply(game: io.Folder, plan: Plan) -> List<Retired> {
   }
 
   var retired = retire(game, originals_folder, plan.retire)
-  prune(game, originals_folder)  // An empty folder could be in the way of a file to be stored.
+
+  // An empty folder could be in the way of a file to be stored.
+  stored_folders = prune(game, originals_folder)
 
   retired += unlink(game, plan.unlink)
   for folder in plan.remove_folders { _ = game.remove_folder_if_empty(folder, durable: false) }
   game.sync_all(parents_of(plan.remove_folders))
 
-  make_folders(game, plan.make_folders)
+  make_game_folders(game, plan.make_folders, stored_folders)
   store_all(game, plan.store)
   move_all(game, plan.put_back.map((path, home) => Move {
     from: "{originals_folder}/{path}",
     to: home,
   }))
 
-  prune(game, originals_folder)
+  _ = prune(game, originals_folder)
 
   for path, target in plan.link { make_link(game, path, target) }
   game.sync_all(parents_of(plan.link.keys()))
@@ -82,9 +86,32 @@ pub fn apply(game: io.Folder, plan: Plan) -> List<Retired> {
   retired
 }
 
+// A folder that originals were stored from is made as it was then. Each comes after those above it.
+fn make_game_folders(game: io.Folder, folders: [Text], stored_folders: [Text]) {
+  models = Map.of(stored_folders, folder => (key_of(folder), "{originals_folder}/{folder}"))
+  for folder in folders {
+    if game.stat(folder)?.kind == :folder { continue }
+
+    if models.get(key_of(folder)) is some(model) {
+      game.make_folders(folder, mode: private, durable: false)
+      copy_access(game, model, folder)
+    } else {
+      game.make_folders(folder, durable: false)
+    }
+  }
+
+  game.sync_all(parents_of(folders))
+}
+
 fn store_all(game: io.Folder, files: [Text]) {
   moves = files.map(path => Move { from: path, to: "{originals_folder}/{path}" })
   make_destinations(game, moves)
+
+  // The store's folders remember who could enter the game's, in case those have to be made again.
+  folders = folders_of(files)
+  for folder in folders { copy_access(game, folder, "{originals_folder}/{folder}") }
+  game.sync_all(folders.map(folder => "{originals_folder}/{folder}"))
+
   for move in moves { take_out(game, move.from, move.to) }
   sync_moves(game, moves)
 }
@@ -189,7 +216,7 @@ pub fn clear_outgoing(game: io.Folder) -> List<Retired> {
   game.sync_all(parents_of(deleted))
   move_all(game, returning)
   retired = retire(game, outgoing_folder, replaced)
-  prune(game, outgoing_folder)
+  _ = prune(game, outgoing_folder)
   retired
 }
 
@@ -219,7 +246,14 @@ fn move_all(game: io.Folder, moves: [Move]) {
 }
 
 fn make_destinations(game: io.Folder, moves: [Move]) {
-  make_folders(game, parents_of(moves.map(move => move.to)))
+  var changed = Set<Text>()
+  for folder in parents_of(moves.map(move => move.to)) {
+    if game.stat(folder)?.kind == :folder { continue }
+    game.make_folders(folder, mode: private, durable: false)
+    changed.extend(folders_above(folder) + [""])
+  }
+
+  game.sync_all(changed.keys())
 }
 
 // The new names are synced first, so that a power cut can't leave a file with neither name.
@@ -228,28 +262,21 @@ fn sync_moves(game: io.Folder, moves: [Move]) {
   game.sync_all(parents_of(moves.map(move => move.from)))
 }
 
-fn make_folders(game: io.Folder, folders: [Text]) {
-  var changed = Set<Text>()
-  for folder in folders {
-    if game.stat(folder)?.kind == :folder { continue }
-    game.make_folders(folder, durable: false)
-    changed.extend(folders_above(folder) + [""])
-  }
+// Removes the folders of a tree that have no file below them, including its top. Returns the
+// others.
+fn prune(game: io.Folder, top: Str) -> List<Text> {
+  if not game.exists(top) { return [] }
 
-  game.sync_all(changed.keys())
-}
-
-// Removes the folders of a tree that have no file below them, including its top.
-fn prune(game: io.Folder, top: Str) {
-  if not game.exists(top) { return }
-
+  var kept = List<Text>()
   for entry in reverse game.walk(top, _ => true) {
-    if entry.stat.kind is :folder {
-      _ = game.remove_folder_if_empty("{top}/{entry.name}", durable: false)
+    if entry.stat.kind is not :folder { continue }
+    if not game.remove_folder_if_empty("{top}/{entry.name}", durable: false) {
+      kept.push(entry.name)
     }
   }
 
   _ = game.remove_folder_if_empty(top, durable: false)
+  kept
 }
 
 fn parents_of(paths: [Text]) -> List<Text> {

@@ -7,6 +7,7 @@ import ./layout { Layout }
 import ./moved { checked_record, checked_survey, is_in_place }
 import ./names { folders_of, is_inside, key_of, store }
 import ./plan { Plan }
+import ./privacy
 import ./record { Goal, Record }
 import ./steps { Retired }
 import ./survey { Survey }
@@ -98,6 +99,7 @@ fn run(game: io.Folder, before: Record, goal: Goal) -> Outcome {
   if not survey.outgoing.is_empty() { survey = checked_survey(game, before) }
   Course { layout, plan } = take Course.of(survey, before.made_folders, goal)
 
+  privacy.close_store(game)
   during = begun(before, goal, survey, plan)
   if not plan.is_empty() { during.save(game) }
 
