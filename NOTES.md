@@ -54,6 +54,7 @@
 - A real file `SKY` is an update even beside an untouched link `Sky`, so only `SKY` is left after a restore.
 - An update also supersedes an original by putting a folder or a link in its place, or by making a folder above it a real file. Anything else that only stands beside it or its folder, in another case, leaves it an original. A restore then puts it back, and a deploy that overrides it is refused as a clash.
 - A half-made switch needn't be recovered: a deploy or a restore goes on from wherever it stopped. A switch that was killed before it saved its goal has changed nothing, and recovery leaves the old mods.
+- If an update turns a file into a folder just before a switch would store it, the folder stays, and the switch stops half made.
 - If an update makes the saved goal clash with the game, `recover` and `status` fail and name the clash, though `status` first names the changed and missing files. A restore still works.
 - Changed files come first in the output, then one line of advice, and then the missing files in `status`, or those that were passed over in a drop. Each group is sorted by the bytes of the printed path. They stop nothing, and change no exit code. A refused command prints none of them, and forgets nothing.
 - Those lines are about the winners of the saved goal, in the mods folder where that deploy found them, even if the new list drops their mod. After any deploy, the files as it found them count as unchanged. A game that an older build deployed has no changed files until after its next deploy.

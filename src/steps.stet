@@ -112,15 +112,24 @@ fn store_all(game: io.Folder, files: [Text]) {
   for folder in folders { copy_access(game, folder, "{originals_folder}/{folder}") }
   game.sync_all(folders.map(folder => "{originals_folder}/{folder}"))
 
-  for move in moves { take_out(game, move.from, move.to) }
+  for move in moves {
+    if not take_out(game, move.from, move.to) { fail game.error(move.from, :is_folder) }
+  }
+
   sync_moves(game, moves)
 }
 
-// Moves whatever is at a path of the game's to a name of ours, in one step. On a disk like NFS,
-// `rename_new` takes two, and would delete an update's file that came between them.
-fn take_out(game: io.Folder, path: Str, to: Str) {
+// Moves a file or a link from the game to a name of ours. Returns false if an update has just made
+// it a folder, which goes straight back.
+fn take_out(game: io.Folder, path: Str, to: Str) -> Bool {
+  // On a disk like NFS, `rename_new` takes two steps, and would delete a file that came between
+  // them.
   if game.exists(to) { fail game.error(to, :exists) }
   game.rename(path, to, durable: false)
+
+  is_folder = game.stat(to)?.kind == :folder
+  if is_folder { game.rename_new(to, path) }
+  not is_folder
 }
 
 // Moves these paths out of one of the store's folders, to be kept with the superseded files.
@@ -171,7 +180,7 @@ fn unlink(game: io.Folder, links: [Text]) -> List<Retired> {
   moves = links.map(path => Move { from: path, to: "{outgoing_folder}/{path}" })
   make_destinations(game, moves)
   for move in moves {
-    take_out(game, move.from, move.to) catch io.Error { reason: :cross_device, .. } {
+    _ = take_out(game, move.from, move.to) catch io.Error { reason: :cross_device, .. } {
       unlink_in_own_folder(game, move.from)
     }
   }
@@ -186,7 +195,8 @@ fn unlink_in_own_folder(game: io.Folder, link: Str) {
   if not is_our_link(game, link) { return }
 
   aside = first_free(game, join(parent_of(link), aside_name))
-  take_out(game, link, aside)
+  if not take_out(game, link, aside) { return }
+
   if is_our_link(game, aside) {
     game.remove(aside, durable: false)
   } else {
