@@ -44,7 +44,7 @@
   - a mod is a symbolic link, or holds one, a pipe, a device, or anything named `.modlayer`, even if a place would rename it. A folder of that name is let off if the rules leave out all that's in it;
   - the game's folder and the mods folder overlap.
 - Every command refuses a game with another `.modlayer` further down, or with a folder that it can't read. It also refuses one that has modlayer's links but no `.modlayer`. If that was deleted, make an empty one, and a restore then removes the links.
-- A link in place of a folder with mods in it is refused wherever it leads, and whoever made it. That goes for `.modlayer` and the folders of stored originals in it too. If the folder is gone, so is a link of its name in another case. Of several such links, one is named. A `recover` with nothing to finish refuses only a linked `.modlayer`.
+- A link in place of a folder with mods in it is refused wherever it leads, and whoever made it. A mod's own link over an update's stored folder isn't one. The refusal goes for `.modlayer` and the folders of stored originals in it too. If the folder is gone, so is a link of its name in another case. Of several such links, one is named. A `recover` with nothing to finish refuses only a linked `.modlayer`.
 - While a switch is half made, the folders of both the old mods and the new count as having mods in them, unless a link of that name was already stored, or was beside one that's being removed. A link of modlayer's is then refused only above a stored original, since one mod's file may be replacing another's folder.
 - If the record is lost, a restore still puts back every file, but the folders that were made for links stay, empty.
 - A link is modlayer's if its target starts with `/./././`, wherever in the game it has been moved. Any other link is an original.
@@ -54,7 +54,7 @@
 - A real file `SKY` is an update even beside an untouched link `Sky`, so only `SKY` is left after a restore.
 - An update also supersedes an original by putting a folder or a link in its place, or by making a folder above it a real file. Anything else that only stands beside it or its folder, in another case, leaves it an original. A restore then puts it back, and a deploy that overrides it is refused as a clash.
 - A half-made switch needn't be recovered: a deploy or a restore goes on from wherever it stopped. A switch that was killed before it saved its goal has changed nothing, and recovery leaves the old mods.
-- If an update turns a file into a folder just before a switch would store it, the folder stays, and the switch stops half made.
+- If an update turns a file into a folder just before a switch would store it, the folder stays, and the switch stops half made. If an older build or a killed switch left such a folder in `.modlayer/originals`, it counts as being in the game. So it clashes with the mod's file, even in `status`, and any switch that goes ahead puts it back whole, counted as one original.
 - If an update makes the saved goal clash with the game, `recover` and `status` fail and name the clash, though `status` first names the changed and missing files. A restore still works.
 - Changed files come first in the output, then one line of advice, and then the missing files in `status`, or those that were passed over in a drop. Each group is sorted by the bytes of the printed path. They stop nothing, and change no exit code. A refused command prints none of them, and forgets nothing.
 - Those lines are about the winners of the saved goal, in the mods folder where that deploy found them, even if the new list drops their mod. After any deploy, the files as it found them count as unchanged. A game that an older build deployed has no changed files until after its next deploy.

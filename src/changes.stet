@@ -72,7 +72,7 @@ pub fn is_wholly_deployed(deployed: Goal, mod: Str) -> Bool {
 
 // Returns none unless there's a regular file that can be looked at. Links on the way to it are
 // followed, as they are when the game reads it.
-fn stamp_at(target: Str) -> Stamp? {
+pub fn stamp_at(target: Str) -> Stamp? {
   file = try (file_details.metadata(system.any_path(target), follow: false) catch _ { none })
   if file.kind is :file { Stamp(file.size, file.modified) } else { none }
 }

@@ -55,6 +55,9 @@ pub fn Course.of(survey: Survey, made_folders: Set<Text>, goal: Goal) -> Course 
     }
   }
 
+  // An update's folder that was stored always goes back.
+  claim if succeeds { result.plan.bring_back == survey.mislaid }
+
   // A folder of the game's is never removed, even an empty one.
   claim if succeeds {
     every folder in result.plan.remove_folders { not is_games_folder(survey, made_folders, folder) }

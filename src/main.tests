@@ -754,6 +754,10 @@ test "even a link with modlayer's mark can't stand in for a folder" with scenari
     })
 
     expect run_command("restore game") == moved_refusal(folder)
+
+    // Only an original that was stored from it shows this without the record.
+    remove_file("game/.modlayer/record.json")
+    if folder == "Data" { expect run_command("restore game") == moved_refusal(folder) }
   })
 }
 

@@ -20,7 +20,7 @@ pub fn checked_survey(game: io.Folder, record: Record) -> Survey {
   }
 
   refuse_link_at(game, originals_folder)
-  survey = Survey.of(game)
+  survey = Survey.of(game, record)
   if link_for_folder(survey, record) is some(link) { fail Moved { link } }
   if stored_link_for_folder(survey, record) is some(link) {
     fail Moved { link: "{originals_folder}/{link}" }

@@ -7,6 +7,7 @@ import ./survey { Survey }
 pub data Plan {
   retire: List<Text> = [],  // stored originals that an update has superseded
   unlink: List<Text> = [],
+  bring_back: List<Text> = [],      // mislaid folders
   remove_folders: List<Text> = [],  // deepest first
   make_folders: List<Text> = [],    // deepest last
   store: List<Text> = [],
@@ -65,6 +66,7 @@ pub fn Plan.between(now: Survey, wanted: Layout) -> Plan {
   Plan {
     retire: now.stored.filter(path => not wanted.homes.has(path)),
     unlink: now.links.keys().filter(path => now.links.get(path) != wanted.links.get(path)),
+    bring_back: now.mislaid,
     remove_folders: deepest_first(now.folders.difference(wanted.folders)),
     make_folders: wanted.folders.difference(now.folders).keys().sorted(),
     store: now.files.filter(path => wanted.links.has(path)),

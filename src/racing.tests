@@ -2,8 +2,10 @@
 import file_details
 import io
 import sim
-import server/scenarios { kill, main_host, run_command, write_file }
-import ./machine { interrupt, output_of, tree, visible_game, write_files }
+import server/scenarios { CommandResult, kill, main_host, remove_file, run_command, write_file }
+import ./machine {
+  interrupt, move_and_link, moved_refusal, output_of, tree, update, visible_game, write_files,
+}
 import ./main
 
 // More file operations than any of these switches has.
@@ -88,5 +90,82 @@ test "whatever an update brings, and whenever, a restore leaves it whole" with s
 
     _ = output_of("restore game")
     expect landed == details_of("cfg/server")
+  })
+}
+
+// Deploys as an older build did, if the file became this folder just before it was stored.
+fn deploy_over(folder: Arrival) -> List<Text> {
+  _ = output_of("deploy game mods list")
+  folder.land_at(".modlayer/originals/cfg/server")
+}
+
+fn delete_link() {
+  main_host().run_function(() => io.Folder.open_to_edit("game").remove("cfg/server"))
+}
+
+test "a folder that's already stored comes back whole" with scenarios {
+  with_server(() => {
+    landed = deploy_over(each(:empty_folder, :full_folder))
+    if each(false, true) { delete_link() }
+
+    before = tree("game")
+    clash = `modlayer: "A/cfg/server" is a file, but cfg/server needs a folder there`
+    for command in ["status game", "deploy game mods list", "drop game B"] {
+      expect run_command(command) == CommandResult { exit_code: 1, stderr: "{clash}\n" }
+    }
+
+    expect tree("game") == before
+    expect output_of(each("restore game", "drop game A")).contains("0 stored, 1 put back.")
+    expect details_of("cfg/server") == landed
+  })
+}
+
+test "it does so without the record, or without the mods" with scenarios {
+  with_server(() => {
+    landed = deploy_over(:full_folder)
+    remove_file(each("game/.modlayer/record.json", "mods/A/cfg/server"))
+    _ = output_of("restore game")
+    expect details_of("cfg/server") == landed
+  })
+}
+
+test "it does so wherever a switch is killed, even to a mod that adds to it" with scenarios {
+  with_server(() => {
+    landed = deploy_over(each(:empty_folder, :full_folder))
+    write_files(["mods/C/cfg/server/main"])
+    write_file("other", "C")
+    expect output_of("preview game mods other").contains("\nput back cfg/server/\n")
+
+    operation = each(1..=max_operations)
+    was_killed = interrupt(each("restore game", "deploy game mods other"), operation, kill)
+    if operation == max_operations { expect not was_killed }
+
+    for command in ["recover game", "restore game"] { _ = output_of(command) }
+    expect details_of("cfg/server") == landed
+  })
+}
+
+test "a folder that's really moved is refused, even with one stored below it" with scenarios {
+  with_server(() => {
+    _ = deploy_over(each(:empty_folder, :full_folder))
+    move_and_link("game/cfg", "elsewhere", "game/cfg", "/here/elsewhere")
+    expect run_command("restore game") == moved_refusal("cfg")
+  })
+}
+
+test "a folder that a file superseded isn't taken for an update's" with scenarios {
+  with_server(() => {
+    _ = output_of("deploy game mods list")
+    main_host().run_function(() => io.remove_tree("game/cfg"))
+    name = each("cfg", "CFG")
+    update(name, "new")
+    write_files(["mods/C/cfg"])
+    write_file("list", "C")
+    operation = each(1..=max_operations)
+    was_killed = interrupt("deploy game mods list", operation, kill)
+    if operation == max_operations { expect not was_killed }
+
+    for command in ["recover game", "restore game"] { _ = output_of(command) }
+    expect visible_game() == ["{name} = new"]
   })
 }

@@ -58,6 +58,7 @@ pub data Record {
   // The folders that may have our links or stored originals, spelled as on the disk. Older builds
   // saved none.
   link_folders: Set<Text>? = none,
+  mislaid: List<Text> = [],  // the folders that a half-made switch was to bring back whole
 }
 
 pub Record is Json { is_saved = true }

@@ -63,11 +63,12 @@ pub fn apply(game: io.Folder, plan: Plan) -> List<Retired> {
   }
 
   var retired = retire(game, originals_folder, plan.retire)
+  retired += unlink(game, plan.unlink)
+  move_all(game, plan.bring_back.map(path => Move { from: "{originals_folder}/{path}", to: path }))
 
   // An empty folder could be in the way of a file to be stored.
   stored_folders = prune(game, originals_folder)
 
-  retired += unlink(game, plan.unlink)
   for folder in plan.remove_folders { _ = game.remove_folder_if_empty(folder, durable: false) }
   game.sync_all(parents_of(plan.remove_folders))
 

@@ -3,7 +3,9 @@
 import file_details
 import io
 import system
-import ./names { last_name_of, originals_folder, outgoing_folder, parent_of, store }
+import ./changes
+import ./names { key_of, last_name_of, originals_folder, outgoing_folder, parent_of, store }
+import ./record { Record }
 
 // Every link of ours has this before its absolute target. It doesn't change where the link leads,
 // but tells it from the game's own links, and from one that the player made to the same file.
@@ -19,6 +21,9 @@ pub data Survey {
   stored_links: Set<Text> = Set(),  // those that are symbolic links
   vacant: Set<Text> = Set(),  // those whose folder is there, with at most our link in their place
   outgoing: List<Text> = [],  // what a killed switch had taken from the game, but not yet deleted
+  // An update's folders that a switch took for files, and stored. They and all that's in them are
+  // listed as if they were in the game, and not as stored.
+  mislaid: List<Text> = [],
 }
 
 // Two deployments that overlapped would each take the other's links for their own.
@@ -35,33 +40,65 @@ pub Overlap is Shown {
   }
 }
 
-pub fn Survey.of(game: io.Folder) -> Survey {
-  stored = entries_below(game, originals_folder)
-  var survey = Survey {
-    stored: stored.map(entry => entry.name),
-    stored_links: Set.of(stored.filter(entry => entry.stat.kind is :link).map(entry => entry.name)),
-    outgoing: files_below(game, outgoing_folder),
-  }
-
+pub fn Survey.of(game: io.Folder, record: Record = Record {}) -> Survey {
+  var survey = Survey { outgoing: files_below(game, outgoing_folder) }
   has_store = game.exists(store)
   for entry in game.walk("", folder => folder != store) {
     path = entry.name
     if path == store { continue }
     if last_name_of(path) == store { fail Overlap.inner_store(path) }
 
-    if entry.stat.kind is :folder {
-      survey.folders.add(path)
-    } else if entry.stat.kind is :link and marked_target(game, path) is some(target) {
+    if entry.stat.kind is :link and marked_target(game, path) is some(target) {
       if not has_store { fail Overlap.link_without_store(path) }
       survey.links[path] = target
     } else {
-      survey.files.push(path)
-      if entry.stat.kind is :link { survey.other_links.add(path) }
+      survey.add_to_game(entry)
     }
   }
 
-  survey.vacant = Set.of(survey.stored.filter(path => survey.is_vacant(game, path)))
+  in_store = entries_below(game, originals_folder)
+  for entry in in_store {
+    path = entry.name
+    if survey.mislaid.any(folder => path.starts_with("{folder}/")) {
+      survey.add_to_game(entry)
+    } else if entry.stat.kind is not :folder {
+      survey.stored.push(path)
+      if entry.stat.kind is :link { survey.stored_links.add(path) }
+      if survey.is_vacant(game, path) { survey.vacant.add(path) }
+    } else if survey.is_mislaid(game, record, in_store, path) {
+      survey.mislaid.push(path)
+      survey.add_to_game(entry)
+    }
+  }
+
   survey
+}
+
+fn Survey.add_to_game(edit self, entry: io.Entry) {
+  if entry.stat.kind is :folder { @folders.add(entry.name) } else { @files.push(entry.name) }
+  if entry.stat.kind is :link { @other_links.add(entry.name) }
+}
+
+// Whether a folder in the store was moved there to make way for a mod's file, and can go back.
+fn Survey.is_mislaid(
+  self,
+  game: io.Folder,
+  record: Record,
+  in_store: [io.Entry],
+  folder: Str,
+) -> Bool {
+  key = key_of(folder)
+  is_recorded = record.goal.winners.has(key) or record.mislaid.has(folder)
+  if @links.get(folder) is some(target) {
+    // The record may be lost, but a folder that's linked back doesn't lead to a file.
+    return is_recorded or (not record.has_links_in(folder) and changes.stamp_at(target) is not none)
+  }
+
+  // If there's a file of its name, the folder is an older one, which that file superseded.
+  is_recorded
+    and @is_vacant(game, folder)
+    and not (@files + @links.keys()).any(file => key_of(file) == key)
+    and not in_store.any(other => other.name != folder and key_of(other.name) == key)
 }
 
 fn Survey.is_vacant(self, game: io.Folder, path: Str) -> Bool {
@@ -91,10 +128,12 @@ fn marked_target(game: io.Folder, link: Str) -> Text? {
 
 // Lists all but the folders in a tree, which may not have been made yet.
 pub fn files_below(game: io.Folder, folder: Str) -> List<Text> {
-  entries_below(game, folder).map(entry => entry.name)
+  entries_below(game, folder)
+    .filter(entry => entry.stat.kind is not :folder)
+    .map(entry => entry.name)
 }
 
 fn entries_below(game: io.Folder, folder: Str) -> List<io.Entry> {
   if not game.exists(folder) { return [] }
-  game.walk(folder, _ => true).filter(entry => entry.stat.kind is not :folder)
+  game.walk(folder, _ => true)
 }

@@ -133,7 +133,7 @@ fn begun(before: Record, goal: Goal, survey: Survey, plan: Plan) -> Record {
   made_folders = before.made_folders.union(Set.of(plan.make_folders.map(key_of)))
   folders = folders_of(survey.links.keys() + plan.link.keys() + survey.stored)
   link_folders = folders.difference(seeming_moved(folders, survey, plan))
-  Record { goal, made_folders, is_finished: false, link_folders }
+  Record { goal, made_folders, is_finished: false, link_folders, mislaid: plan.bring_back }
 }
 
 // Whether a link that's already there would seem to replace this folder, if the switch were killed.
@@ -166,7 +166,8 @@ fn finished(during: Record, layout: Layout) -> Record {
   }
 
   made_folders = during.made_folders.intersection(Set.of(layout.folders.map(key_of)))
-  Record { goal: during.goal, made_folders, link_folders: folders_of(layout.links.keys()) }
+  link_folders = folders_of(layout.links.keys())
+  Record { goal: during.goal, made_folders, link_folders, mislaid: [] }
 }
 
 // Returns the steps that a switch would take.
