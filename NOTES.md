@@ -67,4 +67,5 @@
 - A switch, even a restore, stops with nothing lost on a full disk, or at a folder of the game's that it can't read. It works once that's mended.
 - The files that a switch displaces have to be on the same file system as the top of the game. Otherwise it stops with nothing lost.
 - A mod may add files on another file system. Such a link is renamed to `.modlayer-outgoing-N` before it's deleted. If an update replaces it at that instant, and the switch is then killed, the update's file keeps that name.
+- If an update turns a link into a folder with no files just as it's being removed, and the switch is killed at that instant, the folder is removed too.
 - A command waits while another is switching the same game.

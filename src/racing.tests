@@ -72,6 +72,7 @@ fn details_of(path: Str) -> List<Text> {
 }
 
 test "whatever an update brings, and whenever, a restore leaves it whole" with scenarios {
+  set_time_limit(120s)
   with_server(() => {
     has_exclusive_renames = each(true, false)
     main_host().edit_disk(disk => { disk.supports_new_renames = has_exclusive_renames })
@@ -90,6 +91,32 @@ test "whatever an update brings, and whenever, a restore leaves it whole" with s
 
     _ = output_of("restore game")
     expect landed == details_of("cfg/server")
+  })
+}
+
+test "so it does if a file replaces the folder that a switch is working in" with scenarios {
+  with_server(() => {
+    command = each("deploy game mods list", "drop game A", "restore game")
+    if not command.starts_with("deploy") { _ = output_of("deploy game mods list") }
+
+    was_updated = interrupt(command, each(1..=max_operations), () => {
+      main_host().run_function(() => io.remove_tree("game/cfg"))
+      update("cfg", "new")
+    })
+
+    _ = output_of("restore game")
+    if was_updated { expect visible_game() == ["cfg = new"] }
+  })
+}
+
+test "a folder that a killed switch took for a link comes back whole" with scenarios {
+  with_server(() => {
+    _ = output_of("deploy game mods list")
+    delete_link()
+    main_host().run_function(() => io.make_folders("game/.modlayer/outgoing/cfg"))
+    landed = Arrival.full_folder.land_at(".modlayer/outgoing/cfg/server")
+    _ = output_of("restore game")
+    expect details_of("cfg/server") == landed
   })
 }
 

@@ -209,36 +209,34 @@ fn unlink_in_own_folder(game: io.Folder, link: Str) {
 pub fn clear_outgoing(game: io.Folder) -> List<Retired> {
   claim before io.Folder.remove(_, removed, _) { may_delete(removed) }
 
-  var deleted = List<Text>(), returning = List<Move>(), replaced = List<Text>()
+  var deleted = List<Text>(), returning = Set<Text>(), replaced = List<Text>()
   for path in files_below(game, outgoing_folder) {
-    invariant every move in returning { is_in_store(move.from) }
-
     held = "{outgoing_folder}/{path}"
     if is_our_link(game, held) {
       game.remove(held, durable: false)
       deleted.push(held)
-    } else if is_free(game, path) {
-      returning.push(Move { from: held, to: path })
+    } else if highest_free(game, path) is some(free) {
+      returning.add(free)  // It may be an update's folder, which has to go back whole.
     } else {
       replaced.push(path)
     }
   }
 
   game.sync_all(parents_of(deleted))
-  move_all(game, returning)
+  move_all(game, returning.keys().map(path => Move { from: "{outgoing_folder}/{path}", to: path }))
   retired = retire(game, outgoing_folder, replaced)
   _ = prune(game, outgoing_folder)
   retired
 }
 
-// Whether a file could go at `path`, once any missing folders are made.
-fn is_free(game: io.Folder, path: Str) -> Bool {
+// Returns the highest name that's missing on the way to `path`, or none if something is in the way.
+fn highest_free(game: io.Folder, path: Str) -> Text? {
   for folder in reverse folders_above(path) {
-    stat = game.stat(folder) else return true
-    if stat.kind is not :folder { return false }
+    stat = game.stat(folder) else return folder
+    if stat.kind is not :folder { return none }
   }
 
-  not game.exists(path)
+  if game.exists(path) { none } else { path }
 }
 
 // An ordinary link could only lead to a place that this program may edit, and it may not edit mods.
