@@ -57,9 +57,11 @@ pub fn Survey.of(game: io.Folder, record: Record = Record {}) -> Survey {
   }
 
   in_store = entries_below(game, originals_folder)
+  var mislaid_paths = Set<Text>()
   for entry in in_store {
     path = entry.name
-    if survey.mislaid.any(folder => path.starts_with("{folder}/")) {
+    if mislaid_paths.has(parent_of(path)) {
+      mislaid_paths.add(path)
       survey.add_to_game(entry)
     } else if entry.stat.kind is not :folder {
       survey.stored.push(path)
@@ -67,6 +69,7 @@ pub fn Survey.of(game: io.Folder, record: Record = Record {}) -> Survey {
       if survey.is_vacant(game, path) { survey.vacant.add(path) }
     } else if survey.is_mislaid(game, record, in_store, path) {
       survey.mislaid.push(path)
+      mislaid_paths.add(path)
       survey.add_to_game(entry)
     }
   }
