@@ -1,9 +1,5 @@
 # Notes
 
-## Open questions
-- On a disk with neither an exclusive rename nor hard links, Linux can't put an original back without replacing a file that arrives at that instant. NFS has hard links, except to a file that Linux won't let this user link. modlayer looks just before it renames, which leaves that gap in rule 16. Refusing would break rule 1, and so would copying. Is that the right choice?
-- If an update replaces a private folder with a public one while an original from it is stored, a restore puts the original in the public one. Rule 1 wants it back, and the game's folders keep their modes, so rule 18 gives way. Should it?
-
 ## Rules that must always hold
 1. Removing every mod gives me back my original files exactly.
 2. Each path comes from the highest-ranked enabled mod that supplies it, whatever the case of its name.
@@ -20,9 +16,9 @@
 13. After a drop, no link that modlayer made leads to that mod's files.
 14. Dropping every mod, in any order, leaves the game just as a restore would.
 15. Wherever a drop is killed, either nothing has changed or `recover` finishes it.
-16. On any disk, whenever an update lands during a switch, modlayer deletes none of the update's files, and a restore still works.
+16. On any disk, whenever an update lands during a switch, modlayer deletes none of the update's files, and a restore still works. The exception is a disk with neither an exclusive rename nor hard links, where putting an original back can replace a file that arrives at that instant.
 17. A drop never makes a link to a file that it found lost, and `status` never says that a deploy would.
-18. No switch lets anyone read a game's file who couldn't before.
+18. No switch lets anyone read a game's file who couldn't before. The exception is a private folder that an update replaces with a public one, since its originals go back into that.
 
 ## Other rules
 - The first line of the list ranks highest.
