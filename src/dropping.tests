@@ -4,7 +4,9 @@ import io
 import server/scenarios {
   CommandResult, kill, main_host, power_loss, read_file, remove_file, run_command, write_file,
 }
-import ./machine { change_advice, interrupt, output_of, tree, update, visible_game, write_files }
+import ./machine {
+  change_advice, interrupt_anywhere, output_of, tree, update, visible_game, write_files,
+}
 import ./main
 
 const list = """
@@ -374,9 +376,7 @@ test "wherever a drop is killed, nothing has changed or recovery finishes it" wi
     _ = output_of("deploy game mods list")
     before = (visible_game(), output_of("status game"))
 
-    operation = each(1..=300)
-    was_killed = interrupt("drop game {mod}", operation, kill)
-    if operation == 300 { expect not was_killed }
+    was_killed = interrupt_anywhere("drop game {mod}", kill) is not none
     if was_killed and (visible_game(), output_of("status game")) == before { return }
 
     _ = output_of("recover game")

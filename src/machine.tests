@@ -89,10 +89,20 @@ pub fn moved_refusal(link: Str) -> CommandResult {
   CommandResult { exit_code: 1, stderr: "modlayer: \"{link}\" {reason}\n" }
 }
 
-// Runs a command, and calls `meanwhile` just before its nth file operation. Returns false if it
-// had fewer.
-pub fn interrupt(arguments: Str, operation: Int, meanwhile: concurrent fn()) -> Bool {
-  (_, interruption) =
-    sim.pause_at_file_operation(operation, 1m, () => run_command(arguments), _ => meanwhile())
-  interruption is not none
+// Runs a command, and calls `meanwhile` just before its nth file operation. Returns that call's
+// result, or none if the command had fewer operations.
+pub fn interrupt<T>(arguments: Str, operation: Int, meanwhile: concurrent fn() -> T) -> T? {
+  sim.pause_at_file_operation(operation, 1m, () => run_command(arguments), _ => meanwhile()).1
+}
+
+// More file operations than any command in these tests has.
+const max_operations = 300
+
+// Runs the test once for each of a command's file operations, interrupted there, and also without
+// an interruption.
+pub fn interrupt_anywhere<T>(arguments: Str, meanwhile: concurrent fn() -> T) -> T? {
+  operation = each(1..=max_operations)
+  interruption = interrupt(arguments, operation, meanwhile)
+  if operation == max_operations { expect interruption is none }
+  interruption
 }

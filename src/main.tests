@@ -1,6 +1,4 @@
 // These tests run the real main on a simulated machine.
-import file_details
-import io
 import system
 import unix { FileControl }
 import server/scenarios {
@@ -8,8 +6,8 @@ import server/scenarios {
   write_file,
 }
 import ./machine {
-  change_advice, holds_mods, interrupt, move_and_link, move_back, moved_refusal, output_of, tree,
-  update, visible_game,
+  change_advice, holds_mods, interrupt, interrupt_anywhere, move_and_link, move_back, moved_refusal,
+  output_of, tree, update, visible_game,
 }
 import ./names
 
@@ -296,15 +294,10 @@ test "an interrupted first deploy or last restore leaves no trace" with scenario
   })
 }
 
-// More file operations than any of these switches has.
-const max_operations = 500
-
 test "an update that comes between a kill and the recovery is kept" with scenarios {
   with_game(() => {
     prepare_busy_switch()
-    operation = each(1..=max_operations)
-    was_killed = interrupt("deploy game mods sharp", operation, kill)
-    if operation == max_operations { expect not was_killed }
+    _ = interrupt_anywhere("deploy game mods sharp", kill)
 
     update("game.exe", "new game")
     update("Data/Sea.dds", "new sea")
@@ -318,10 +311,7 @@ test "an update that comes between a kill and the recovery is kept" with scenari
 test "a power cut can't lose an update, or the file that it superseded" with scenarios {
   with_game(() => {
     prepare_busy_switch()
-    operation = each(1..=max_operations)
-    was_cut = interrupt("deploy game mods sharp", operation, power_loss)
-    if operation == max_operations { expect not was_cut }
-    if not was_cut { return }
+    if interrupt_anywhere("deploy game mods sharp", power_loss) is none { return }
 
     // If the cut left "game" with two names, this replaces only one of them.
     was_stored = tree("game").has(".modlayer/originals/game.exe = game")
@@ -385,11 +375,9 @@ test "the originals come back even if the record is lost" with scenarios {
 test "an update that comes in the middle of a switch is kept" with scenarios {
   with_game(() => {
     prepare_busy_switch()
-    operation = each(1..=max_operations)
     path = each("Data/Sea.dds", "Data/Sky.dds", "game.exe", "Music/theme.ogg")
-    was_updated = interrupt("deploy game mods sharp", operation, () => update(path, "newest"))
-    if operation == max_operations { expect not was_updated }
-    if not was_updated { update(path, "newest") }
+    updated = interrupt_anywhere("deploy game mods sharp", () => update(path, "newest"))
+    if updated is none { update(path, "newest") }
 
     _ = output_of("restore game")
     expect visible_game().has("{path} = newest")
@@ -520,10 +508,8 @@ test "an update on another disk in the middle of a switch is kept" with scenario
     add_dlc()
     Quirk.mounted(:dlc).impose()
     _ = output_of("deploy game mods retro")
-    operation = each(1..=max_operations)
-    was_updated = interrupt("restore game", operation, () => update("Dlc/EXTRA", "new"))
-    if operation == max_operations { expect not was_updated }
-    if was_updated { expect tree("game/Dlc") == ["EXTRA = new", "map = game map"] }
+    updated = interrupt_anywhere("restore game", () => update("Dlc/EXTRA", "new"))
+    if updated is not none { expect tree("game/Dlc") == ["EXTRA = new", "map = game map"] }
   })
 }
 
@@ -731,9 +717,7 @@ test "a stored link that an update made a folder doesn't hinder a recovery" with
     _ = output_of("deploy game mods retro")
     main_host().run_function(() => io.Folder.open_to_edit("game").remove("Music"))
     Addition.full_folder.add_at("game", "Music")
-    operation = each(1..=max_operations)
-    was_killed = interrupt("deploy game mods sharp", operation, kill)
-    if operation == max_operations { expect not was_killed }
+    _ = interrupt_anywhere("deploy game mods sharp", kill)
 
     _ = output_of("restore game")
     expect tree("game/Music") == ["file = added"]
@@ -778,9 +762,7 @@ test "a link beside a folder that a switch removes doesn't hinder its recovery" 
   with_game(() => {
     _ = output_of("deploy game mods sharp")
     Addition.link.add_at("game", "Data/TREES")
-    operation = each(1..=max_operations)
-    was_killed = interrupt("restore game", operation, kill)
-    if operation == max_operations { expect not was_killed }
+    _ = interrupt_anywhere("restore game", kill)
 
     _ = output_of("restore game")
     expect tree("game/Data") == ["Sea.dds = game sea", "Sky.dds = game sky", "TREES -> (nothing)"]

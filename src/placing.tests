@@ -1,7 +1,7 @@
 // Runs the real main on mods that aren't laid out like the game.
 import io
 import server/scenarios { kill, main_host, remove_file, run_command, write_file }
-import ./machine { change_advice, interrupt, output_of, tree, visible_game, write_files }
+import ./machine { change_advice, interrupt_anywhere, output_of, tree, visible_game, write_files }
 import ./main
 
 const dark_list = """
@@ -174,9 +174,7 @@ test "a killed change of rules can be finished without the list" with scenarios 
     write_file("list", "Shade\n/place . -> bin/dxgi.dll\nRetro\n/place data/sea.dds -> game.exe")
     _ = output_of("deploy game mods list")
     before = visible_game()
-    operation = each(1..=500)
-    was_killed = interrupt("deploy game mods dark", operation, kill)
-    if operation == 500 { expect not was_killed }
+    _ = interrupt_anywhere("deploy game mods dark", kill)
 
     remove_file("dark")
     had_begun = not output_of("status game").starts_with("Deployed: Shade > Retro")

@@ -1,15 +1,12 @@
 // Runs the real main while an update lands in the game.
 import file_details
 import io
-import sim
 import server/scenarios { CommandResult, kill, main_host, remove_file, run_command, write_file }
 import ./machine {
-  interrupt, move_and_link, moved_refusal, output_of, tree, update, visible_game, write_files,
+  interrupt_anywhere, move_and_link, moved_refusal, output_of, tree, update, visible_game,
+  write_files,
 }
 import ./main
-
-// More file operations than any of these switches has.
-const max_operations = 300
 
 fn with_server(scene: fn()) {
   scenarios.run(main.main, autostart: false, files: [("list", "A\nB")], () => {
@@ -20,14 +17,12 @@ fn with_server(scene: fn()) {
 
 test "a restore works after a file becomes a folder during a deploy" with scenarios {
   with_server(() => {
-    operation = each(1..=max_operations)
-    was_updated = interrupt("deploy game mods list", operation, () => {
+    updated = interrupt_anywhere("deploy game mods list", () => {
       main_host().run_function(() => io.Folder.open_to_edit("game").remove("cfg/server"))
       write_file("game/cfg/server/main", "new")
     })
 
-    if operation == max_operations { expect not was_updated }
-    if not was_updated { return }
+    if updated is none { return }
 
     _ = output_of("restore game")
     expect visible_game() == ["cfg/", "cfg/server/", "cfg/server/main = new"]
@@ -79,14 +74,8 @@ test "whatever an update brings, and whenever, a restore leaves it whole" with s
     command = each("deploy game mods list", "drop game A", "restore game")
     if not command.starts_with("deploy") { _ = output_of("deploy game mods list") }
 
-    (arrival, operation) = (each(Arrival.all), each(1..=max_operations))
-    (_, landed) = sim.pause_at_file_operation(
-      operation,
-      1m,
-      () => run_command(command),
-      _ => arrival.land_at("cfg/server"),
-    )
-    if operation == max_operations { expect landed is none }
+    arrival = each(Arrival.all)
+    landed = interrupt_anywhere(command, () => arrival.land_at("cfg/server"))
     if landed is none { return }
 
     _ = output_of("restore game")
@@ -99,13 +88,13 @@ test "so it does if a file replaces the folder that a switch is working in" with
     command = each("deploy game mods list", "drop game A", "restore game")
     if not command.starts_with("deploy") { _ = output_of("deploy game mods list") }
 
-    was_updated = interrupt(command, each(1..=max_operations), () => {
+    updated = interrupt_anywhere(command, () => {
       main_host().run_function(() => io.remove_tree("game/cfg"))
       update("cfg", "new")
     })
 
     _ = output_of("restore game")
-    if was_updated { expect visible_game() == ["cfg = new"] }
+    if updated is not none { expect visible_game() == ["cfg = new"] }
   })
 }
 
@@ -163,9 +152,7 @@ test "it does so wherever a switch is killed, even to a mod that adds to it" wit
     write_file("other", "C")
     expect output_of("preview game mods other").contains("\nput back cfg/server/\n")
 
-    operation = each(1..=max_operations)
-    was_killed = interrupt(each("restore game", "deploy game mods other"), operation, kill)
-    if operation == max_operations { expect not was_killed }
+    _ = interrupt_anywhere(each("restore game", "deploy game mods other"), kill)
 
     for command in ["recover game", "restore game"] { _ = output_of(command) }
     expect details_of("cfg/server") == landed
@@ -188,9 +175,7 @@ test "a folder that a file superseded isn't taken for an update's" with scenario
     update(name, "new")
     write_files(["mods/C/cfg"])
     write_file("list", "C")
-    operation = each(1..=max_operations)
-    was_killed = interrupt("deploy game mods list", operation, kill)
-    if operation == max_operations { expect not was_killed }
+    _ = interrupt_anywhere("deploy game mods list", kill)
 
     for command in ["recover game", "restore game"] { _ = output_of(command) }
     expect visible_game() == ["{name} = new"]
