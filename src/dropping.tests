@@ -1,11 +1,11 @@
 // Runs the real main to drop mods.
-import file_details
 import io
 import server/scenarios {
-  CommandResult, kill, main_host, power_loss, read_file, remove_file, run_command, write_file,
+  kill, main_host, power_loss, read_file, remove_file, run_command, write_file,
 }
 import ./machine {
-  change_advice, interrupt_anywhere, output_of, tree, update, visible_game, write_files,
+  change_advice, chmod, expect_refusal, interrupt_anywhere, output_of, remove, rename, symlink,
+  tree, update, visible_game, write_files,
 }
 import ./main
 
@@ -59,12 +59,6 @@ fn with_four_skies(scene: fn()) {
     _ = output_of("deploy game mods list")
     scene()
   })
-}
-
-fn expect_refusal(arguments: Str, message: Str) {
-  before = tree(".")
-  expect run_command(arguments) == CommandResult { exit_code: 1, stderr: "modlayer: {message}\n" }
-  expect tree(".") == before
 }
 
 // A link's Stat tells it from one that was made again.
@@ -133,12 +127,10 @@ test "an uncovered file is compared with what the deploy found" with scenarios {
 test "a drop passes over a file that its mod has lost" with scenarios {
   with_four_skies(() => {
     remove_file("mods/Guide/map.png")
-    if each(false, true) {
-      main_host().run_function(() => file_details.make_symlink("/here/list", "mods/Guide/map.png"))
-    }
+    if each(false, true) { symlink("/here/list", "mods/Guide/map.png") }
 
     are_both_lost = each(false, true)
-    if are_both_lost { main_host().run_function(() => io.remove_tree("mods/Retro")) }
+    if are_both_lost { remove("mods/Retro") }
     _ = output_of("drop game Sharp")
     sky = if are_both_lost { "= Data/Sky.dds" } else { "-> Retro/DATA/SKY.DDS" }
     expect visible_game().has("Data/Sky.dds {sky}")
@@ -267,10 +259,10 @@ test "an empty mods folder costs no link" with scenarios {
 
 test "a drop forgets no file that's still overridden, or whose mods folder is away" with scenarios {
   with_four_skies(() => {
-    away = system.any_path(each("mods", "mods/Retro"))
-    main_host().run_function(() => io.rename_new(away, "away"))
+    away = each("mods", "mods/Retro")
+    rename(away, "away")
     _ = output_of("drop game Sharp")
-    main_host().run_function(() => io.rename_new("away", away))
+    rename("away", away)
     expect visible_game().has("Data/Sky.dds -> Guide/map.png")
     _ = output_of("drop game Guide")
     expect visible_game().has("Data/Sky.dds -> Retro/DATA/SKY.DDS")
@@ -279,10 +271,10 @@ test "a drop forgets no file that's still overridden, or whose mods folder is aw
 
 test "a file that can't be looked at isn't taken for lost" with scenarios {
   with_four_skies(() => {
-    locked = system.any_path(each("mods/Guide", "mods/Retro"))
-    main_host().run_function(() => file_details.chmod(locked, 0))
+    locked = each("mods/Guide", "mods/Retro")
+    chmod(locked, 0)
     expect output_of("drop game Sharp").starts_with("Links: ")
-    main_host().run_function(() => file_details.chmod(locked, 0o755))
+    chmod(locked, 0o755)
     expect tree("game/Data") == ["Sea.dds -> Retro/DATA/SEA.DDS", "Sky.dds -> Guide/map.png"]
   })
 }
@@ -334,7 +326,7 @@ test "any name that the status shows can be dropped" with scenarios {
 
 test "a link that was moved goes with its mod" with scenarios {
   with_four_mods(() => {
-    main_host().run_function(() => io.rename_new("game/Data/tex/rock.dds", "game/bin/rock.bak"))
+    rename("game/Data/tex/rock.dds", "game/bin/rock.bak")
     _ = output_of("drop game Sharp")
     expect not tree("game").any(line => line.contains("-> Sharp/"))
   })
@@ -342,7 +334,7 @@ test "a link that was moved goes with its mod" with scenarios {
 
 test "an update that clashes with a mod stops only the drop of another" with scenarios {
   with_four_mods(() => {
-    main_host().run_function(() => io.remove_tree("game/bin"))
+    remove("game/bin")
     update("bin", "new bin")
     expect_refusal(
       "drop game Sharp",
@@ -355,9 +347,9 @@ test "an update that clashes with a mod stops only the drop of another" with sce
 
 test "while a switch is half made, every drop is refused" with scenarios {
   with_four_mods(() => {
-    main_host().run_function(() => file_details.chmod("game/Data/tex", 0o555))
+    chmod("game/Data/tex", 0o555)
     expect run_command(each("drop game Sharp", "restore game")).exit_code == 1
-    main_host().run_function(() => file_details.chmod("game/Data/tex", 0o755))
+    chmod("game/Data/tex", 0o755)
     for mod in ["Sharp", "Retro", "Nothing"] {
       expect_refusal("drop game {mod}", "a switch is half made, so run recover first")
     }
@@ -425,18 +417,14 @@ test "if it may be, it's refused until the next deploy" with scenarios {
     forget_overridden()
     if each(false, true) { _ = output_of("drop game Retro") }
     is_away = each(false, true)
-    if is_away {
-      main_host().run_function(() => io.rename_new("mods", "away"))
-    }
+    if is_away { rename("mods", "away") }
 
     expect_refusal(
       "drop game sharp",
       "an older build didn't record which files Sharp overrides; deploy again, and then drop it",
     )
 
-    if is_away {
-      main_host().run_function(() => io.rename_new("away", "mods"))
-    }
+    if is_away { rename("away", "mods") }
 
     _ = output_of("deploy game mods list")
     _ = output_of("drop game sharp")

@@ -12,6 +12,29 @@ pub fn output_of(arguments: Str) -> Text {
   outcome.stdout
 }
 
+// Runs a command that has to fail, and returns its message.
+pub fn error_of(arguments: Str) -> Text {
+  outcome = run_command(arguments)
+  message = outcome.stderr.trim_prefix("modlayer: ").trim_suffix("\n")
+  expect outcome == CommandResult { exit_code: 1, stderr: "modlayer: {message}\n" }
+  message
+}
+
+// Runs a command that has to fail with this message, and change nothing.
+pub fn expect_refusal(arguments: Str, message: Str) {
+  before = tree(".")
+  expect error_of(arguments) == message
+  expect tree(".") == before
+}
+
+// What a command says of a link that's in a folder's place.
+pub fn moved_message(link: Str) -> Text {
+  "\"{link}\" is a link in place of a folder that has mods in it; put the folder back in its place"
+}
+
+// The line that follows those of the changed files.
+pub const change_advice = "If a game update did that, verify the game's files with no mods deployed, and reinstall the mod.\n"
+
 // Each file holds its own path, below "game" or "mods".
 pub fn write_files(paths: [Str]) {
   for path in paths { write_file(path, path["game/".size..]) }
@@ -51,20 +74,35 @@ pub fn update(path: Str, contents: Str) {
   })
 }
 
-// Moves a folder, and leaves a symbolic link to `target` at `link`.
-pub fn move_and_link(folder: Str, to: Str, link: Str, target: Str) {
+pub fn chmod(path: Str, mode: Int) {
+  main_host().run_function(() => file_details.chmod(system.any_path(path), mode))
+}
+
+pub fn rename(from: Str, to: Str) {
+  main_host().run_function(() => io.rename_new(system.any_path(from), system.any_path(to)))
+}
+
+// Removes a file, a link or a whole folder.
+pub fn remove(path: Str) {
+  main_host().run_function(() => io.Folder.open_to_edit(".").remove_tree(path))
+}
+
+pub fn symlink(target: Str, link: Str) {
   main_host().run_function(() => {
-    io.rename_new(system.any_path(folder), system.any_path(to))
     file_details.make_symlink(system.any_path(target), system.any_path(link))
   })
 }
 
+// Moves a folder, and leaves a symbolic link to `target` at `link`.
+pub fn move_and_link(folder: Str, to: Str, link: Str, target: Str) {
+  rename(folder, to)
+  symlink(target, link)
+}
+
 // Deletes that link, and puts the folder back.
 pub fn move_back(folder: Str, from: Str, link: Str) {
-  main_host().run_function(() => {
-    io.remove(system.any_path(link))
-    io.rename_new(system.any_path(from), system.any_path(folder))
-  })
+  remove(link)
+  rename(from, folder)
 }
 
 // Whether this folder has a deployed link or a stored original below it, or one was stored from it.
@@ -78,15 +116,6 @@ pub fn holds_mods(folder: Str) -> Bool {
         and not line.starts_with(".modlayer/")
     }
   })
-}
-
-// The line that follows those of the changed files.
-pub const change_advice = "If a game update did that, verify the game's files with no mods deployed, and reinstall the mod.\n"
-
-// What a command says of a link that's in a folder's place.
-pub fn moved_refusal(link: Str) -> CommandResult {
-  reason = "is a link in place of a folder that has mods in it; put the folder back in its place"
-  CommandResult { exit_code: 1, stderr: "modlayer: \"{link}\" {reason}\n" }
 }
 
 // Runs a command, and calls `meanwhile` just before its nth file operation. Returns that call's

@@ -2,12 +2,12 @@
 import system
 import unix { FileControl }
 import server/scenarios {
-  CommandResult, check_concurrent, kill, main_host, power_loss, read_file, remove_file, run_command,
-  write_file,
+  check_concurrent, kill, main_host, power_loss, read_file, remove_file, run_command, write_file,
 }
 import ./machine {
-  change_advice, holds_mods, interrupt, interrupt_anywhere, move_and_link, move_back, moved_refusal,
-  output_of, tree, update, visible_game,
+  change_advice, chmod, error_of, expect_refusal, holds_mods, interrupt, interrupt_anywhere,
+  move_and_link, move_back, moved_message, output_of, remove, rename, symlink, tree, update,
+  visible_game,
 }
 import ./names
 
@@ -30,10 +30,6 @@ fn with_game(scene: fn()) {
     ],
     scene,
   )
-}
-
-fn refusal(message: Str) -> CommandResult {
-  CommandResult { exit_code: 1, stderr: "modlayer: {message}\n" }
 }
 
 const report_of_both = """
@@ -66,23 +62,26 @@ test "the list may spell a mod in any case" with scenarios {
 
     write_file("mods/sharp/other", "")
     expect output_of("report game mods both") == report_of_both
-    expect run_command("report game mods list")
-      == refusal(`"SHARP": several mods have this name, in different cases`)
+    expect_refusal(
+      "report game mods list",
+      `"SHARP": several mods have this name, in different cases`,
+    )
   })
 }
 
 test "a missing or unsafe mod is refused" with scenarios {
   with_game(() => {
     write_file("list", "Blurry")
-    expect run_command("report game mods list") == refusal(`"Blurry": there's no such mod`)
+    expect_refusal("report game mods list", `"Blurry": there's no such mod`)
 
     write_file("mods/Retro/.ModLayer/record.json", "")
-    expect run_command("report game mods retro")
-      == refusal(`"Retro/.ModLayer": this name is modlayer's own`)
+    expect_refusal("report game mods retro", `"Retro/.ModLayer": this name is modlayer's own`)
 
-    main_host().run_function(() => file_details.make_symlink("/etc/passwd", "mods/Sharp/a.ini"))
-    expect run_command("report game mods sharp")
-      == refusal(`"Sharp/a.ini": a mod may hold only regular files and folders`)
+    symlink("/etc/passwd", "mods/Sharp/a.ini")
+    expect_refusal(
+      "report game mods sharp",
+      `"Sharp/a.ini": a mod may hold only regular files and folders`,
+    )
   })
 }
 
@@ -130,13 +129,15 @@ test "mods are deployed, switched and removed without a trace" with scenarios {
 test "a refused switch changes nothing" with scenarios {
   with_game(() => {
     _ = output_of("deploy game mods retro")
-    before = tree("game")
     write_file("mods/Sharp/Game.exe/x", "")
-    expect run_command("deploy game mods both")
-      == refusal(`"game.exe" is a file, but Sharp/Game.exe/x needs a folder there`)
-    expect run_command(each("deploy game game/Data none", "deploy mods/Retro mods retro"))
-      == refusal("neither the game's folder nor the mods folder may be inside the other")
-    expect tree("game") == before
+    expect_refusal(
+      "deploy game mods both",
+      `"game.exe" is a file, but Sharp/Game.exe/x needs a folder there`,
+    )
+    expect_refusal(
+      each("deploy game game/Data none", "deploy mods/Retro mods retro"),
+      "neither the game's folder nor the mods folder may be inside the other",
+    )
   })
 }
 
@@ -162,9 +163,7 @@ test "a refusal names the files or the line at fault" with scenarios {
     )
     write_file("mods/Retro/Game.exe", "")
     write_file(path, contents)
-    before = tree("game")
-    expect run_command("deploy game mods retro") == refusal(message)
-    expect tree("game") == before
+    expect_refusal("deploy game mods retro", message)
   })
 }
 
@@ -328,12 +327,13 @@ test "a power cut can't lose an update, or the file that it superseded" with sce
 test "recovery can itself be interrupted, and needs no list" with scenarios {
   with_game(() => {
     prepare_busy_switch()
-    main_host().run_function(() => file_details.chmod("game/Music", 0o555))
-    expect run_command("deploy game mods sharp") == refusal(
-      `"game/Music/theme.ogg": access is denied; the switch is half made, so run recover or restore`
-    )
+    chmod("game/Music", 0o555)
+    expect error_of("deploy game mods sharp")
+      == `"game/Music/theme.ogg": access is denied; `
+        + "the switch is half made, so run recover or restore"
+
     expect output_of("status game").starts_with("A switch to Sharp is half made.")
-    main_host().run_function(() => file_details.chmod("game/Music", 0o755))
+    chmod("game/Music", 0o755)
     remove_file("sharp")
 
     _ = simulate(() => run_command("recover game"))
@@ -347,13 +347,13 @@ test "recovery can itself be interrupted, and needs no list" with scenarios {
 test "a goal that an update has made impossible can still be abandoned" with scenarios {
   with_game(() => {
     prepare_busy_switch()
-    main_host().run_function(() => file_details.chmod("game/Music", 0o555))
+    chmod("game/Music", 0o555)
     expect run_command("deploy game mods sharp").exit_code == 1
-    main_host().run_function(() => file_details.chmod("game/Music", 0o755))
+    chmod("game/Music", 0o755)
 
     update("Data/Trees", "new trees")
-    expect run_command(each("recover game", "status game"))
-      == refusal(`"Data/Trees" is a file, but Sharp/data/Trees/oak.nif needs a folder there`)
+    expect error_of(each("recover game", "status game"))
+      == `"Data/Trees" is a file, but Sharp/data/Trees/oak.nif needs a folder there`
     _ = output_of("restore game")
     expect visible_game() == (updated_game + ["Data/Trees = new trees"]).sorted()
   })
@@ -457,8 +457,7 @@ type Quirk =
 fn Quirk.impose(self) {
   match self {
     :mounted(folder) => main_host().edit_disk(disk => disk.mount(folder.path))
-    :read_only(folder) =>
-      main_host().run_function(() => file_details.chmod(system.any_path(folder.path), 0o555))
+    :read_only(folder) => chmod(folder.path, 0o555)
     :no_links => main_host().edit_disk(disk => { disk.supports_links = false })
     :no_exclusive_renames => main_host().edit_disk(disk => { disk.supports_new_renames = false })
     :ignores_case => main_host().edit_disk(disk => { disk.ignores_case = true })
@@ -594,7 +593,7 @@ test "on a disk that ignores case, anything of an original's name takes its plac
   with_game(() => {
     Quirk.ignores_case.impose()
     _ = output_of("deploy game mods sharp")
-    main_host().run_function(() => io.Folder.open_to_edit("game").remove("Data/Sky.dds"))
+    remove("game/Data/Sky.dds")
     each(Addition.all).add_at("game", "Data/SKY.DDS")
 
     _ = output_of("restore game")
@@ -630,8 +629,8 @@ test "a folder that's moved and linked back is refused until it's in its place" 
     to = each("elsewhere", "game/Data2")
     move_and_link("game/{folder}", to, "game/{folder}", "/here/{to}")
     before = tree(".")
-    for command in surveying_commands { expect run_command(command) == moved_refusal(folder) }
-    expect run_command("drop game Retro") == moved_refusal(folder)
+    for command in surveying_commands { expect_refusal(command, moved_message(folder)) }
+    expect_refusal("drop game Retro", moved_message(folder))
     expect output_of("recover game") == "There's no switch to finish.\n"
     expect tree(".") == before
 
@@ -683,18 +682,20 @@ test "whenever a folder is moved and linked back, the original game can still be
     link = if changes_case { names.join(parent, name.upper_ascii()) } else { "{folder.path}" }
     move_and_link("game/{folder.path}", "elsewhere", "game/{link}", target.path)
 
-    before = tree(".")
     for command in if is_half_made {
       surveying_commands + ["recover game"]
     } else {
       surveying_commands
     } {
-      outcome = run_command(command)
-      if has_mods { expect outcome == moved_refusal(link) }
-      if folder is :untouched { expect outcome.exit_code == 0 }
+      if folder is :untouched {
+        _ = output_of(command)
+      } else if has_mods {
+        expect_refusal(command, moved_message(link))
+      } else {
+        _ = run_command(command)
+      }
     }
 
-    if has_mods { expect tree(".") == before }
     move_back("game/{folder.path}", "elsewhere", "game/{link}")
     _ = output_of("restore game")
     expect tree("game") == original
@@ -705,7 +706,7 @@ test "a store that's moved and linked back is refused" with scenarios {
   with_game(() => {
     _ = output_of("deploy game mods both")
     move_and_link("game/.modlayer", "elsewhere", "game/.modlayer", "/here/elsewhere")
-    for command in surveying_commands { expect run_command(command) == moved_refusal(".modlayer") }
+    for command in surveying_commands { expect_refusal(command, moved_message(".modlayer")) }
   })
 }
 
@@ -715,7 +716,7 @@ test "a stored link that an update made a folder doesn't hinder a recovery" with
     write_file("mods/Retro/Music", "retro music")
     write_file("mods/Sharp/Music/theme.ogg", "sharp theme")
     _ = output_of("deploy game mods retro")
-    main_host().run_function(() => io.Folder.open_to_edit("game").remove("Music"))
+    remove("game/Music")
     Addition.full_folder.add_at("game", "Music")
     _ = interrupt_anywhere("deploy game mods sharp", kill)
 
@@ -737,11 +738,11 @@ test "even a link with modlayer's mark can't stand in for a folder" with scenari
       })
     })
 
-    expect run_command("restore game") == moved_refusal(folder)
+    expect_refusal("restore game", moved_message(folder))
 
     // Only an original that was stored from it shows this without the record.
     remove_file("game/.modlayer/record.json")
-    if folder == "Data" { expect run_command("restore game") == moved_refusal(folder) }
+    if folder == "Data" { expect_refusal("restore game", moved_message(folder)) }
   })
 }
 
@@ -753,8 +754,11 @@ test "of two folders that differ in case, only the one with mods has to stay" wi
     folder = each("Dlc", "DLC")
     has_mods = holds_mods(folder)
     move_and_link("game/{folder}", "elsewhere", "game/{folder}", "/here/elsewhere")
-    outcome = run_command("restore game")
-    if has_mods { expect outcome == moved_refusal(folder) } else { expect outcome.exit_code == 0 }
+    if has_mods {
+      expect_refusal("restore game", moved_message(folder))
+    } else {
+      _ = output_of("restore game")
+    }
   })
 }
 
@@ -773,7 +777,7 @@ test "an update's file that a killed switch was holding waits for its folder" wi
   with_game(() => {
     write_file("game/.modlayer/outgoing/Data/Sun.dds", "new sun")
     move_and_link("game/Data", "elsewhere", "game/Data", "/here/elsewhere")
-    expect run_command(each("recover game", "restore game")) == moved_refusal("Data")
+    expect_refusal(each("recover game", "restore game"), moved_message("Data"))
 
     move_back("game/Data", "elsewhere", "game/Data")
     _ = output_of("recover game")
@@ -793,7 +797,7 @@ test "a moved folder is noticed in a game that an earlier build deployed" with s
     restoring = `{"goal":{},"made_folders":["data/trees"],"is_finished":false}`
     write_file("game/.modlayer/record.json", each(earlier_record, restoring))
     move_and_link("game/Data/Trees", "elsewhere", "game/Data/Trees", "/here/elsewhere")
-    expect run_command("restore game") == moved_refusal("Data/Trees")
+    expect_refusal("restore game", moved_message("Data/Trees"))
 
     move_back("game/Data/Trees", "elsewhere", "game/Data/Trees")
     Addition.link.add_at("game", "Data/TREES")
@@ -827,8 +831,10 @@ test "a winning file that has changed is named until the next deploy" with scena
     write_file("mods/Sharp/data/new.dds", "patched new\n")
     write_file("mods/Bad/data", "a file\n")
     write_file("bad.txt", "Bad\nSharp\n")
-    expect run_command("deploy game mods bad.txt")
-      == refusal(`"Bad/data" is a file, but Data needs a folder there`)
+    expect_refusal(
+      "deploy game mods bad.txt",
+      `"Bad/data" is a file, but Data needs a folder there`,
+    )
 
     new_line = "Sharp/data/new.dds has changed since it was deployed.\n"
     sky_lines = "Sharp/data/sky.dds has changed since it was deployed.\n{change_advice}"
@@ -849,7 +855,7 @@ test "a winning file that has changed is named until the next deploy" with scena
 
 test "with the mods folder gone, the status names its files, and a restore works" with scenarios {
   with_sharp_over_retro(() => {
-    main_host().run_function(() => io.rename_new("mods", "renamed"))
+    rename("mods", "renamed")
     expect output_of("status game") == """
       Sharp/data/new.dds is missing. Deploy again.
       Sharp/data/sky.dds is missing. Deploy again.
@@ -1021,8 +1027,7 @@ test "a mod's .modlayer is refused even if a place would rename it" with scenari
   with_game(() => {
     Clutter.full_store.add_in("mods/Sharp")
     write_file("list", "Sharp\n/place {each(".modlayer", ".modlayer/record.json")} -> a")
-    expect run_command("deploy game mods list")
-      == refusal(`"Sharp/.modlayer": this name is modlayer's own`)
+    expect_refusal("deploy game mods list", `"Sharp/.modlayer": this name is modlayer's own`)
   })
 }
 
@@ -1031,8 +1036,10 @@ test "what loses its name to an earlier place causes no refusal" with scenarios 
     for clutter in [Clutter.link, Clutter.twins] { clutter.add_in("mods/Sharp/Odd") }
     for name in ["a", "link"] { write_file("mods/Sharp/Plain/{name}", "plain") }
     write_file("list", "Sharp\n/place odd -> New\n/place plain -> New")
-    expect run_command("deploy game mods list")
-      == refusal(`"Sharp/Odd/link": a mod may hold only regular files and folders`)
+    expect_refusal(
+      "deploy game mods list",
+      `"Sharp/Odd/link": a mod may hold only regular files and folders`,
+    )
 
     write_file("list", "Sharp\n/place plain -> New\n/place odd -> New")
     _ = output_of("deploy game mods list")
@@ -1042,7 +1049,7 @@ test "what loses its name to an earlier place causes no refusal" with scenarios 
 
 test "a FROM that can't be placed is refused, even if it would be left out" with scenarios {
   with_game(() => {
-    main_host().run_function(() => file_details.make_symlink("/here/mods/Retro", "mods/Sharp/to"))
+    symlink("/here/mods/Retro", "mods/Sharp/to")
     absent = "the mod has no such file or folder to place"
     (place, message) = each(
       ("dat -> a", absent),
@@ -1052,12 +1059,10 @@ test "a FROM that can't be placed is refused, even if it would be left out" with
     )
     rules = "{each("", "/skip *", "/place . -> a")}\n/place {place}"
     write_file("list", "Sharp\n{rules}")
-    before = tree("game")
     for command in ["deploy", "preview", "report"] {
-      expect run_command("{command} game mods list") == refusal("line 3 of the list: {message}")
+      expect_refusal("{command} game mods list", "line 3 of the list: {message}")
     }
 
-    expect tree("game") == before
     write_file("list", "Retro\n-Sharp\n{rules}")
     expect output_of("report game mods list") == output_of("report game mods retro")
   })

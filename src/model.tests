@@ -6,8 +6,8 @@ import random
 import system
 import server/scenarios { kill, main_host, run_command, write_file }
 import ./machine {
-  change_advice, holds_mods, interrupt, move_and_link, move_back, moved_refusal, output_of, tree,
-  visible_game,
+  change_advice, expect_refusal, holds_mods, interrupt, move_and_link, move_back, moved_message,
+  output_of, remove, tree, update, visible_game,
 }
 import ./main
 
@@ -213,9 +213,7 @@ fn folder_of(owner: Str) -> Text {
   if owner == "game" { "game" } else { "mods/{owner}" }
 }
 
-fn remove_from(folder: Str, path: Str) {
-  main_host().run_function(() => io.Folder.open_to_edit(".").remove_tree("{folder}/{path}"))
-}
+fn remove_from(folder: Str, path: Str) { remove("{folder}/{path}") }
 
 // Adds a file to a mod, or removes it if it's already there.
 fn Model.change_mod(edit self, owner: Str, path: Str) {
@@ -570,7 +568,7 @@ fn move_folder(pick: u8) {
   folder = found[Int(pick) % found.size]
   before = tree("game")
   move_and_link("game/{folder}", "elsewhere", "game/{folder}", "/here/elsewhere")
-  expect run_command("restore game") == moved_refusal(folder)
+  expect_refusal("restore game", moved_message(folder))
   move_back("game/{folder}", "elsewhere", "game/{folder}")
   expect tree("game") == before
 }

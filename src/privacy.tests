@@ -1,7 +1,7 @@
 // Runs the real main, and looks at who can read the game's files.
 import system
 import server/scenarios { main_host, run_command, write_file }
-import ./machine { interrupt, output_of, tree, update, write_files }
+import ./machine { chmod, interrupt, output_of, remove, rename, tree, update, write_files }
 import ./main
 
 const group = 0o040
@@ -15,14 +15,9 @@ fn with_server(scene: fn()) {
   })
 }
 
-fn chmod(path: Str, mode: Int) {
-  main_host().run_function(() => file_details.chmod(system.any_path("game/{path}"), mode))
-}
-
 fn mode_of(path: Str) -> Int {
-  found = main_host().run_function(() => {
-    file_details.metadata(system.any_path("game/{path}"), follow: false)
-  })
+  found =
+    main_host().run_function(() => { file_details.metadata(system.any_path(path), follow: false) })
 
   found?.mode else panic("nothing is there")
 }
@@ -35,8 +30,8 @@ fn readers() -> Int {
 
   var found = 0
   for secret in secrets {
-    var allowed = mode_of(secret.name) & (group | others)
-    for folder in names.folders_above(secret.name) { allowed &= mode_of(folder) << 2 }
+    var allowed = mode_of("game/{secret.name}") & (group | others)
+    for folder in names.folders_above(secret.name) { allowed &= mode_of("game/{folder}") << 2 }
     found |= allowed
   }
 
@@ -46,7 +41,7 @@ fn readers() -> Int {
 test "a private folder's file is still private when it's stored or superseded" with scenarios {
   with_server(() => {
     expect readers() == (group | others)
-    chmod("cfg", 0o700)
+    chmod("game/cfg", 0o700)
     _ = output_of("deploy game mods list")
     expect readers() == 0
 
@@ -76,9 +71,9 @@ fn Mishap.befall(self) {
   match self {
     :nothing => {}
     :updated => update("cfg/net/server", "secret, updated")
-    :folder_deleted => main_host().run_function(() => io.remove_tree("game/cfg"))
-    :folder_renamed => main_host().run_function(() => io.rename_new("game/cfg", "game/cfg.old"))
-    :inner_folder_deleted => main_host().run_function(() => io.remove_tree("game/cfg/net"))
+    :folder_deleted => remove("game/cfg")
+    :folder_renamed => rename("game/cfg", "game/cfg.old")
+    :inner_folder_deleted => remove("game/cfg/net")
   }
 }
 
@@ -90,8 +85,8 @@ test "at no moment of a switch can anyone read a file who couldn't before" (
   operation: u8,
 ) with scenarios {
   with_server(() => {
-    chmod("cfg", outer.bits)
-    chmod("cfg/net", inner.bits)
+    chmod("game/cfg", outer.bits)
+    chmod("game/cfg/net", inner.bits)
     before = readers()
     for at, switch in [Switch.deploy, second, Switch.restore] {
       _ = interrupt(switch.arguments, Int(operation) + 1, () => {
@@ -103,18 +98,18 @@ test "at no moment of a switch can anyone read a file who couldn't before" (
     }
 
     expect readers() == before
-    expect (mode_of("cfg"), mode_of("cfg/net")) == (outer.bits, inner.bits)
+    expect (mode_of("game/cfg"), mode_of("game/cfg/net")) == (outer.bits, inner.bits)
   })
 }
 
 test "any switch closes an older build's store" with scenarios {
   with_server(() => {
-    chmod("cfg", 0o700)
+    chmod("game/cfg", 0o700)
     _ = output_of("deploy game mods list")
     update("cfg/net/server", "secret, updated")
     _ = output_of(each("deploy game mods list", "restore game"))
     for line in tree("game").filter(line => line.starts_with(store) and line.ends_with("/")) {
-      chmod(line, 0o755)
+      chmod("game/{line}", 0o755)
     }
 
     expect readers() == (group | others)
@@ -129,7 +124,7 @@ test "a folder that was closed between two deploys comes back closed" with scena
     write_files(["game/cfg/motd", "mods/B/cfg/motd"])
     write_file("first", "B")
     _ = output_of("deploy game mods first")
-    chmod("cfg", 0o700)
+    chmod("game/cfg", 0o700)
     _ = output_of("deploy game mods list")
     Mishap.folder_deleted.befall()
     _ = simulate(() => run_command("restore game"))
@@ -140,9 +135,9 @@ test "a folder that was closed between two deploys comes back closed" with scena
 
 test "a file below a read-only folder can be stored" with scenarios {
   with_server(() => {
-    chmod("cfg", 0o555)
+    chmod("game/cfg", 0o555)
     for switch in Switch.all { _ = output_of(switch.arguments) }
-    expect mode_of("cfg") == 0o555
+    expect mode_of("game/cfg") == 0o555
   })
 }
 

@@ -1,10 +1,10 @@
 // Runs the real main while an update lands in the game.
 import file_details
 import io
-import server/scenarios { CommandResult, kill, main_host, remove_file, run_command, write_file }
+import server/scenarios { kill, main_host, remove_file, write_file }
 import ./machine {
-  interrupt_anywhere, move_and_link, moved_refusal, output_of, tree, update, visible_game,
-  write_files,
+  expect_refusal, interrupt_anywhere, move_and_link, moved_message, output_of, remove, update,
+  visible_game, write_files,
 }
 import ./main
 
@@ -18,7 +18,7 @@ fn with_server(scene: fn()) {
 test "a restore works after a file becomes a folder during a deploy" with scenarios {
   with_server(() => {
     updated = interrupt_anywhere("deploy game mods list", () => {
-      main_host().run_function(() => io.Folder.open_to_edit("game").remove("cfg/server"))
+      remove("game/cfg/server")
       write_file("game/cfg/server/main", "new")
     })
 
@@ -89,7 +89,7 @@ test "so it does if a file replaces the folder that a switch is working in" with
     if not command.starts_with("deploy") { _ = output_of("deploy game mods list") }
 
     updated = interrupt_anywhere(command, () => {
-      main_host().run_function(() => io.remove_tree("game/cfg"))
+      remove("game/cfg")
       update("cfg", "new")
     })
 
@@ -101,7 +101,7 @@ test "so it does if a file replaces the folder that a switch is working in" with
 test "a folder that a killed switch took for a link comes back whole" with scenarios {
   with_server(() => {
     _ = output_of("deploy game mods list")
-    delete_link()
+    remove("game/cfg/server")
     main_host().run_function(() => io.make_folders("game/.modlayer/outgoing/cfg"))
     landed = Arrival.full_folder.land_at(".modlayer/outgoing/cfg/server")
     _ = output_of("restore game")
@@ -115,22 +115,16 @@ fn deploy_over(folder: Arrival) -> List<Text> {
   folder.land_at(".modlayer/originals/cfg/server")
 }
 
-fn delete_link() {
-  main_host().run_function(() => io.Folder.open_to_edit("game").remove("cfg/server"))
-}
-
 test "a folder that's already stored comes back whole" with scenarios {
   with_server(() => {
     landed = deploy_over(each(:empty_folder, :full_folder))
-    if each(false, true) { delete_link() }
+    if each(false, true) { remove("game/cfg/server") }
 
-    before = tree("game")
-    clash = `modlayer: "A/cfg/server" is a file, but cfg/server needs a folder there`
+    clash = `"A/cfg/server" is a file, but cfg/server needs a folder there`
     for command in ["status game", "deploy game mods list", "drop game B"] {
-      expect run_command(command) == CommandResult { exit_code: 1, stderr: "{clash}\n" }
+      expect_refusal(command, clash)
     }
 
-    expect tree("game") == before
     expect output_of(each("restore game", "drop game A")).contains("0 stored, 1 put back.")
     expect details_of("cfg/server") == landed
   })
@@ -163,14 +157,14 @@ test "a folder that's really moved is refused, even with one stored below it" wi
   with_server(() => {
     _ = deploy_over(each(:empty_folder, :full_folder))
     move_and_link("game/cfg", "elsewhere", "game/cfg", "/here/elsewhere")
-    expect run_command("restore game") == moved_refusal("cfg")
+    expect_refusal("restore game", moved_message("cfg"))
   })
 }
 
 test "a folder that a file superseded isn't taken for an update's" with scenarios {
   with_server(() => {
     _ = output_of("deploy game mods list")
-    main_host().run_function(() => io.remove_tree("game/cfg"))
+    remove("game/cfg")
     name = each("cfg", "CFG")
     update(name, "new")
     write_files(["mods/C/cfg"])
