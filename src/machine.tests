@@ -74,6 +74,41 @@ pub fn update(path: Str, contents: Str) {
   })
 }
 
+// What an update or a player may add to a folder.
+pub type Arrival = file | link | empty_folder | full_folder
+
+// Puts this at a path below `top`, in place of any file or link that's there.
+pub fn Arrival.land_at(self, top: Path, path: Str) {
+  main_host().run_function(() => {
+    folder = io.Folder.open_to_edit(top)
+    folder.remove(path)
+    match self {
+      :file => folder.save(path, "new")
+      :link => file_details.make_symlink_below(folder, path, "elsewhere")
+      :empty_folder => folder.make_folders(path, mode: 0o750)
+      :full_folder => {
+        for name in ["empty", "fixed"] { folder.make_folders("{path}/{name}", mode: 0o750) }
+        for name in ["main", "fixed/rules"] { folder.save("{path}/{name}", "new") }
+        file_details.set_metadata(folder, "{path}/fixed", mode: 0o555)
+      }
+    }
+
+    folder.sync_tree()
+  })
+}
+
+// The inode and mode of what's at a path in the game, and of all that's below it.
+pub fn details_of(path: Str) -> List<Text> {
+  main_host().run_function(() => {
+    game = io.Folder.open_to_read("game")
+    game.walk("", _ => true).filter_map(entry => {
+      below = try entry.name.strip_prefix(path)
+      found = try file_details.metadata_in(game, entry.name)
+      "{below} {found.inode} {found.mode}"
+    })
+  })
+}
+
 pub fn chmod(path: Str, mode: Int) {
   main_host().run_function(() => file_details.chmod(system.any_path(path), mode))
 }

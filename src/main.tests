@@ -5,9 +5,9 @@ import server/scenarios {
   check_concurrent, kill, main_host, power_loss, read_file, remove_file, run_command, write_file,
 }
 import ./machine {
-  change_advice, chmod, error_of, expect_refusal, holds_mods, interrupt, interrupt_anywhere,
-  move_and_link, move_back, moved_message, output_of, remove, rename, symlink, tree, update,
-  visible_game,
+  Arrival, change_advice, chmod, error_of, expect_refusal, holds_mods, interrupt,
+  interrupt_anywhere, move_and_link, move_back, moved_message, output_of, remove, rename, symlink,
+  tree, update, visible_game,
 }
 import ./names
 
@@ -538,24 +538,6 @@ test "a new folder beside a link, with its name in another case, is no update" w
   })
 }
 
-type Addition = file | link | empty_folder | full_folder
-
-// Adds this at a path that's free.
-fn Addition.add_at(self, top: Path, path: Str) {
-  main_host().run_function(() => {
-    game = io.Folder.open_to_edit(top)
-    match self {
-      :file => game.save(path, "added")
-      :link => file_details.make_symlink_below(game, path, "elsewhere")
-      :empty_folder => game.make_folders(path)
-      :full_folder => {
-        game.make_folders(path)
-        game.save("{path}/file", "added")
-      }
-    }
-  })
-}
-
 // Each is an overridden file of the game's, or a folder above one, in another case.
 table Respelling | path: Str         | is_of_file: Bool {
   top_file       | "Quest"           | true
@@ -566,7 +548,7 @@ table Respelling | path: Str         | is_of_file: Bool {
 
 // The folder "unmodded" gets the same files as the game, and is never deployed to.
 test "while no link is replaced, a restore leaves what the game would be without mods" (
-  additions: Map<Respelling, Addition>,
+  additions: Map<Respelling, Arrival>,
   killed_at: u8,
 ) with scenarios {
   scenarios.run(main, autostart: false, files: [("list", "Mod")], () => {
@@ -579,8 +561,8 @@ test "while no link is replaced, a restore leaves what the game would be without
     _ = output_of("deploy game mods list")
     for name, addition in additions {
       if name.is_of_file and addition is :file { continue }  // That would be an update.
-      addition.add_at("game", name.path)
-      addition.add_at("unmodded", name.path)
+      addition.land_at("game", name.path)
+      addition.land_at("unmodded", name.path)
     }
 
     _ = interrupt("restore game", Int(killed_at) + 1, kill)
@@ -594,7 +576,7 @@ test "on a disk that ignores case, anything of an original's name takes its plac
     Quirk.ignores_case.impose()
     _ = output_of("deploy game mods sharp")
     remove("game/Data/Sky.dds")
-    each(Addition.all).add_at("game", "Data/SKY.DDS")
+    each(Arrival.all).land_at("game", "Data/SKY.DDS")
 
     _ = output_of("restore game")
     expect read_file("game/.modlayer/superseded/1/Data/Sky.dds") == "game sky"
@@ -712,16 +694,17 @@ test "a store that's moved and linked back is refused" with scenarios {
 
 test "a stored link that an update made a folder doesn't hinder a recovery" with scenarios {
   with_game(() => {
-    Addition.link.add_at("game", "Music")
+    Arrival.link.land_at("game", "Music")
     write_file("mods/Retro/Music", "retro music")
     write_file("mods/Sharp/Music/theme.ogg", "sharp theme")
     _ = output_of("deploy game mods retro")
     remove("game/Music")
-    Addition.full_folder.add_at("game", "Music")
+    Arrival.full_folder.land_at("game", "Music")
+    landed = tree("game/Music")
     _ = interrupt_anywhere("deploy game mods sharp", kill)
 
     _ = output_of("restore game")
-    expect tree("game/Music") == ["file = added"]
+    expect tree("game/Music") == landed
   })
 }
 
@@ -765,7 +748,7 @@ test "of two folders that differ in case, only the one with mods has to stay" wi
 test "a link beside a folder that a switch removes doesn't hinder its recovery" with scenarios {
   with_game(() => {
     _ = output_of("deploy game mods sharp")
-    Addition.link.add_at("game", "Data/TREES")
+    Arrival.link.land_at("game", "Data/TREES")
     _ = interrupt_anywhere("restore game", kill)
 
     _ = output_of("restore game")
@@ -800,7 +783,7 @@ test "a moved folder is noticed in a game that an earlier build deployed" with s
     expect_refusal("restore game", moved_message("Data/Trees"))
 
     move_back("game/Data/Trees", "elsewhere", "game/Data/Trees")
-    Addition.link.add_at("game", "Data/TREES")
+    Arrival.link.land_at("game", "Data/TREES")
     _ = output_of("restore game")
   })
 }
@@ -908,7 +891,7 @@ test "whatever becomes of the mods, the status says so, and a restore works" wit
 test "a status that ends with a clash still names the changed files" with scenarios {
   with_sharp_over_retro(() => {
     write_file("mods/Sharp/data/sky.dds", "patched sky\n")
-    Addition.full_folder.add_at("game", "Data/NEW.DDS")
+    Arrival.full_folder.land_at("game", "Data/NEW.DDS")
     outcome = run_command("status game")
     expect outcome.exit_code == 1 and outcome.stderr.contains("needs a folder there")
     expect outcome.stdout
@@ -1070,7 +1053,7 @@ test "a FROM that can't be placed is refused, even if it would be left out" with
 
 test "a FROM may be empty, or inside what's skipped" with scenarios {
   with_game(() => {
-    Addition.empty_folder.add_at("mods", "Sharp/Empty")
+    Arrival.empty_folder.land_at("mods", "Sharp/Empty")
     write_file("list", "Sharp\n/skip data\n/place data/trees/oak.nif -> a\n/place empty -> .")
     expect output_of("preview game mods list") == "Nothing needs to change.\n"
   })

@@ -1,10 +1,9 @@
 // Runs the real main while an update lands in the game.
-import file_details
 import io
 import server/scenarios { kill, main_host, remove_file, write_file }
 import ./machine {
-  expect_refusal, interrupt_anywhere, move_and_link, moved_message, output_of, remove, update,
-  visible_game, write_files,
+  Arrival, details_of, expect_refusal, interrupt_anywhere, move_and_link, moved_message, output_of,
+  remove, update, visible_game, write_files,
 }
 import ./main
 
@@ -29,43 +28,6 @@ test "a restore works after a file becomes a folder during a deploy" with scenar
   })
 }
 
-// What an update may put in place of a file or a link.
-type Arrival = file | link | empty_folder | full_folder
-
-// Puts this at a path in the game's folder, and returns its details.
-fn Arrival.land_at(self, path: Str) -> List<Text> {
-  main_host().run_function(() => {
-    game = io.Folder.open_to_edit("game")
-    game.remove(path)
-    match self {
-      :file => game.save(path, "new")
-      :link => file_details.make_symlink_below(game, path, "elsewhere")
-      :empty_folder => game.make_folders(path, mode: 0o750)
-      :full_folder => {
-        for name in ["empty", "fixed"] { game.make_folders("{path}/{name}", mode: 0o750) }
-        for name in ["main", "fixed/rules"] { game.save("{path}/{name}", "new") }
-        file_details.set_metadata(game, "{path}/fixed", mode: 0o555)
-      }
-    }
-
-    game.sync_tree()
-  })
-
-  details_of(path)
-}
-
-// The inode and mode of what's at a path, and of all that's below it.
-fn details_of(path: Str) -> List<Text> {
-  main_host().run_function(() => {
-    game = io.Folder.open_to_read("game")
-    game.walk("", _ => true).filter_map(entry => {
-      below = try entry.name.strip_prefix(path)
-      found = try file_details.metadata_in(game, entry.name)
-      "{below} {found.inode} {found.mode}"
-    })
-  })
-}
-
 test "whatever an update brings, and whenever, a restore leaves it whole" with scenarios {
   set_time_limit(120s)
   with_server(() => {
@@ -75,7 +37,11 @@ test "whatever an update brings, and whenever, a restore leaves it whole" with s
     if not command.starts_with("deploy") { _ = output_of("deploy game mods list") }
 
     arrival = each(Arrival.all)
-    landed = interrupt_anywhere(command, () => arrival.land_at("cfg/server"))
+    landed = interrupt_anywhere(command, () => {
+      arrival.land_at("game", "cfg/server")
+      details_of("cfg/server")
+    })
+
     if landed is none { return }
 
     _ = output_of("restore game")
@@ -103,7 +69,8 @@ test "a folder that a killed switch took for a link comes back whole" with scena
     _ = output_of("deploy game mods list")
     remove("game/cfg/server")
     main_host().run_function(() => io.make_folders("game/.modlayer/outgoing/cfg"))
-    landed = Arrival.full_folder.land_at(".modlayer/outgoing/cfg/server")
+    Arrival.full_folder.land_at("game", ".modlayer/outgoing/cfg/server")
+    landed = details_of(".modlayer/outgoing/cfg/server")
     _ = output_of("restore game")
     expect details_of("cfg/server") == landed
   })
@@ -112,7 +79,8 @@ test "a folder that a killed switch took for a link comes back whole" with scena
 // Deploys as an older build did, if the file became this folder just before it was stored.
 fn deploy_over(folder: Arrival) -> List<Text> {
   _ = output_of("deploy game mods list")
-  folder.land_at(".modlayer/originals/cfg/server")
+  folder.land_at("game", ".modlayer/originals/cfg/server")
+  details_of(".modlayer/originals/cfg/server")
 }
 
 test "a folder that's already stored comes back whole" with scenarios {
