@@ -4,33 +4,13 @@ import unix { FileControl }
 import server/scenarios {
   check_concurrent, kill, main_host, power_loss, read_file, remove_file, run_command, write_file,
 }
+import ./games { CommandLine, with_game }
 import ./machine {
   Arrival, change_advice, chmod, error_of, expect_refusal, holds_mods, interrupt,
   interrupt_anywhere, move_and_link, move_back, moved_message, output_of, remove, rename, symlink,
   tree, update, visible_game,
 }
 import ./names
-
-fn with_game(scene: fn()) {
-  scenarios.run(
-    main,
-    autostart: false,
-    files: [
-      ("game/game.exe", "game"),
-      ("game/Data/Sky.dds", "game sky"),
-      ("game/Data/Sea.dds", "game sea"),
-      ("mods/Sharp/data/sky.DDS", "sharp sky"),
-      ("mods/Sharp/data/Trees/oak.nif", "sharp oak"),
-      ("mods/Retro/DATA/SKY.DDS", "retro sky"),
-      ("mods/Retro/DATA/SEA.DDS", "retro sea"),
-      ("sharp", "Sharp\n-Retro\n"),
-      ("retro", "Retro\n"),
-      ("both", "Sharp\nRetro\n"),
-      ("none", "-Sharp\n-Uninstalled\n"),
-    ],
-    scene,
-  )
-}
 
 const report_of_both = """
   Rank  Mod    Files  Wins
@@ -202,13 +182,8 @@ test "the game may reuse the name of a folder that was once made for links" with
   })
 }
 
-table Concurrent | arguments: Str {
-  deploy         | "deploy game mods sharp"
-  restore        | "restore game"
-  recover        | "recover game"
-  drop           | "drop game retro"
-  report         | "report game mods both"
-}
+type Concurrent = CommandLine
+  where it is :deploy_sharp | :restore | :recover | :drop_retro | :report
 
 test "two commands at once act as if one ran after the other" (
   first: Concurrent,
@@ -592,13 +567,7 @@ test "a file manager's file in the store doesn't leave a restore half made" with
   })
 }
 
-const surveying_commands: List<Text> = [
-  "restore game",
-  "deploy game mods retro",
-  "status game",
-  "preview game mods retro",
-  "report game mods both",
-]
+const surveying_commands: List<CommandLine> = [:restore, :deploy_retro, :status, :preview, :report]
 
 test "a folder that's moved and linked back is refused until it's in its place" with scenarios {
   with_game(() => {
@@ -611,7 +580,7 @@ test "a folder that's moved and linked back is refused until it's in its place" 
     to = each("elsewhere", "game/Data2")
     move_and_link("game/{folder}", to, "game/{folder}", "/here/{to}")
     before = tree(".")
-    for command in surveying_commands { expect_refusal(command, moved_message(folder)) }
+    for command in surveying_commands { expect_refusal(command.arguments, moved_message(folder)) }
     expect_refusal("drop game Retro", moved_message(folder))
     expect output_of("recover game") == "There's no switch to finish.\n"
     expect tree(".") == before
@@ -637,11 +606,7 @@ table LinkTarget | path: Str {
   a_mod          | "/here/mods/Retro"
 }
 
-table Switching | arguments: Str {
-  restore       | "restore game"
-  retro         | "deploy game mods retro"
-  both          | "deploy game mods both"
-}
+type Switching = CommandLine where it is :restore | :deploy_retro | :deploy_both
 
 test "whenever a folder is moved and linked back, the original game can still be had" (
   killed: Switching,
@@ -664,17 +629,15 @@ test "whenever a folder is moved and linked back, the original game can still be
     link = if changes_case { names.join(parent, name.upper_ascii()) } else { "{folder.path}" }
     move_and_link("game/{folder.path}", "elsewhere", "game/{link}", target.path)
 
-    for command in if is_half_made {
-      surveying_commands + ["recover game"]
-    } else {
-      surveying_commands
-    } {
+    var commands = copy surveying_commands
+    if is_half_made { commands.push(:recover) }
+    for command in commands {
       if folder is :untouched {
-        _ = output_of(command)
+        _ = output_of(command.arguments)
       } else if has_mods {
-        expect_refusal(command, moved_message(link))
+        expect_refusal(command.arguments, moved_message(link))
       } else {
-        _ = run_command(command)
+        _ = run_command(command.arguments)
       }
     }
 
@@ -688,7 +651,9 @@ test "a store that's moved and linked back is refused" with scenarios {
   with_game(() => {
     _ = output_of("deploy game mods both")
     move_and_link("game/.modlayer", "elsewhere", "game/.modlayer", "/here/elsewhere")
-    for command in surveying_commands { expect_refusal(command, moved_message(".modlayer")) }
+    for command in surveying_commands {
+      expect_refusal(command.arguments, moved_message(".modlayer"))
+    }
   })
 }
 

@@ -1,19 +1,12 @@
 // Runs the real main, and looks at who can read the game's files.
 import system
 import server/scenarios { main_host, run_command, write_file }
+import ./games { CommandLine, with_server }
 import ./machine { chmod, interrupt, output_of, remove, rename, tree, update, write_files }
 import ./main
 
 const group = 0o040
 const others = 0o004
-
-fn with_server(scene: fn()) {
-  scenarios.run(main.main, autostart: false, files: [("list", "A\nB")], () => {
-    write_files(["mods/A/cfg/net/server", "mods/B/sky"])
-    write_file("game/cfg/net/server", "secret")
-    scene()
-  })
-}
 
 fn mode_of(path: Str) -> Int {
   found =
@@ -39,10 +32,10 @@ fn readers() -> Int {
 }
 
 test "a private folder's file is still private when it's stored or superseded" with scenarios {
-  with_server(() => {
+  with_server("cfg/net/server", () => {
     expect readers() == (group | others)
     chmod("game/cfg", 0o700)
-    _ = output_of("deploy game mods list")
+    _ = output_of("deploy game mods both")
     expect readers() == 0
 
     update("cfg/net/server", "new")
@@ -57,12 +50,9 @@ table Mode | bits: Int {
   public   | 0o755
 }
 
-table Switch | arguments: Str {
-  deploy     | "deploy game mods list"
-  drop_a     | "drop game A"
-  drop_b     | "drop game B"
-  restore    | "restore game"
-}
+const switches: List<CommandLine> = [:deploy_both, :drop_sharp, :drop_retro, :restore]
+
+type Switch = CommandLine where switches.has(it)
 
 // What happens to a game between two switches.
 type Mishap = nothing | updated | folder_deleted | folder_renamed | inner_folder_deleted
@@ -84,11 +74,11 @@ test "at no moment of a switch can anyone read a file who couldn't before" (
   second: Switch,
   operation: u8,
 ) with scenarios {
-  with_server(() => {
+  with_server("cfg/net/server", () => {
     chmod("game/cfg", outer.bits)
     chmod("game/cfg/net", inner.bits)
     before = readers()
-    for at, switch in [Switch.deploy, second, Switch.restore] {
+    for at, switch in [CommandLine.deploy_both, second, :restore] {
       _ = interrupt(switch.arguments, Int(operation) + 1, () => {
         expect (readers() | before) == before
       })
@@ -103,29 +93,29 @@ test "at no moment of a switch can anyone read a file who couldn't before" (
 }
 
 test "any switch closes an older build's store" with scenarios {
-  with_server(() => {
+  with_server("cfg/net/server", () => {
     chmod("game/cfg", 0o700)
-    _ = output_of("deploy game mods list")
+    _ = output_of("deploy game mods both")
     update("cfg/net/server", "secret, updated")
-    _ = output_of(each("deploy game mods list", "restore game"))
+    _ = output_of(each("deploy game mods both", "restore game"))
     for line in tree("game").filter(line => line.starts_with(store) and line.ends_with("/")) {
       chmod("game/{line}", 0o755)
     }
 
     expect readers() == (group | others)
     has_mods = output_of("status game").starts_with("Deployed")
-    _ = output_of(if has_mods { each(Switch.all).arguments } else { "restore game" })
+    _ = output_of(if has_mods { each(switches).arguments } else { "restore game" })
     expect readers() == 0
   })
 }
 
 test "a folder that was closed between two deploys comes back closed" with scenarios {
-  with_server(() => {
-    write_files(["game/cfg/motd", "mods/B/cfg/motd"])
-    write_file("first", "B")
+  with_server("cfg/net/server", () => {
+    write_files(["game/cfg/motd", "mods/Retro/cfg/motd"])
+    write_file("first", "Retro")
     _ = output_of("deploy game mods first")
     chmod("game/cfg", 0o700)
-    _ = output_of("deploy game mods list")
+    _ = output_of("deploy game mods both")
     Mishap.folder_deleted.befall()
     _ = simulate(() => run_command("restore game"))
     _ = output_of("restore game")
@@ -134,18 +124,19 @@ test "a folder that was closed between two deploys comes back closed" with scena
 }
 
 test "a file below a read-only folder can be stored" with scenarios {
-  with_server(() => {
+  with_server("cfg/net/server", () => {
     chmod("game/cfg", 0o555)
-    for switch in Switch.all { _ = output_of(switch.arguments) }
+    for switch in switches { _ = output_of(switch.arguments) }
     expect mode_of("game/cfg") == 0o555
   })
 }
 
+// The disk has to lose its modes before the game's files are written.
 test "a disk that has no modes can still be switched" with scenarios {
-  scenarios.run(main.main, autostart: false, files: [("list", "A\nB")], () => {
+  scenarios.run(main.main, autostart: false, files: [("both", "Sharp\nRetro")], () => {
     main_host().edit_disk(disk => { disk.fixed_mode = 0o777 })
-    write_files(["game/cfg/server", "mods/A/cfg/server", "mods/B/sky"])
-    for switch in Switch.all { _ = output_of(switch.arguments) }
+    write_files(["game/cfg/server", "mods/Sharp/cfg/server", "mods/Retro/sky"])
+    for switch in switches { _ = output_of(switch.arguments) }
     expect tree("game") == ["cfg/", "cfg/server = cfg/server"]
   })
 }

@@ -1,22 +1,15 @@
 // Runs the real main while an update lands in the game.
 import io
 import server/scenarios { kill, main_host, remove_file, write_file }
+import ./games { with_server }
 import ./machine {
   Arrival, details_of, expect_refusal, interrupt_anywhere, move_and_link, moved_message, output_of,
   remove, update, visible_game, write_files,
 }
-import ./main
-
-fn with_server(scene: fn()) {
-  scenarios.run(main.main, autostart: false, files: [("list", "A\nB")], () => {
-    write_files(["game/cfg/server", "mods/A/cfg/server", "mods/B/sky"])
-    scene()
-  })
-}
 
 test "a restore works after a file becomes a folder during a deploy" with scenarios {
-  with_server(() => {
-    updated = interrupt_anywhere("deploy game mods list", () => {
+  with_server("cfg/server", () => {
+    updated = interrupt_anywhere("deploy game mods both", () => {
       remove("game/cfg/server")
       write_file("game/cfg/server/main", "new")
     })
@@ -30,11 +23,11 @@ test "a restore works after a file becomes a folder during a deploy" with scenar
 
 test "whatever an update brings, and whenever, a restore leaves it whole" with scenarios {
   set_time_limit(120s)
-  with_server(() => {
+  with_server("cfg/server", () => {
     has_exclusive_renames = each(true, false)
     main_host().edit_disk(disk => { disk.supports_new_renames = has_exclusive_renames })
-    command = each("deploy game mods list", "drop game A", "restore game")
-    if not command.starts_with("deploy") { _ = output_of("deploy game mods list") }
+    command = each("deploy game mods both", "drop game Sharp", "restore game")
+    if not command.starts_with("deploy") { _ = output_of("deploy game mods both") }
 
     arrival = each(Arrival.all)
     landed = interrupt_anywhere(command, () => {
@@ -50,9 +43,9 @@ test "whatever an update brings, and whenever, a restore leaves it whole" with s
 }
 
 test "so it does if a file replaces the folder that a switch is working in" with scenarios {
-  with_server(() => {
-    command = each("deploy game mods list", "drop game A", "restore game")
-    if not command.starts_with("deploy") { _ = output_of("deploy game mods list") }
+  with_server("cfg/server", () => {
+    command = each("deploy game mods both", "drop game Sharp", "restore game")
+    if not command.starts_with("deploy") { _ = output_of("deploy game mods both") }
 
     updated = interrupt_anywhere(command, () => {
       remove("game/cfg")
@@ -65,8 +58,8 @@ test "so it does if a file replaces the folder that a switch is working in" with
 }
 
 test "a folder that a killed switch took for a link comes back whole" with scenarios {
-  with_server(() => {
-    _ = output_of("deploy game mods list")
+  with_server("cfg/server", () => {
+    _ = output_of("deploy game mods both")
     remove("game/cfg/server")
     main_host().run_function(() => io.make_folders("game/.modlayer/outgoing/cfg"))
     Arrival.full_folder.land_at("game", ".modlayer/outgoing/cfg/server")
@@ -78,40 +71,40 @@ test "a folder that a killed switch took for a link comes back whole" with scena
 
 // Deploys as an older build did, if the file became this folder just before it was stored.
 fn deploy_over(folder: Arrival) -> List<Text> {
-  _ = output_of("deploy game mods list")
+  _ = output_of("deploy game mods both")
   folder.land_at("game", ".modlayer/originals/cfg/server")
   details_of(".modlayer/originals/cfg/server")
 }
 
 test "a folder that's already stored comes back whole" with scenarios {
-  with_server(() => {
+  with_server("cfg/server", () => {
     landed = deploy_over(each(:empty_folder, :full_folder))
     if each(false, true) { remove("game/cfg/server") }
 
-    clash = `"A/cfg/server" is a file, but cfg/server needs a folder there`
-    for command in ["status game", "deploy game mods list", "drop game B"] {
+    clash = `"Sharp/cfg/server" is a file, but cfg/server needs a folder there`
+    for command in ["status game", "deploy game mods both", "drop game Retro"] {
       expect_refusal(command, clash)
     }
 
-    expect output_of(each("restore game", "drop game A")).contains("0 stored, 1 put back.")
+    expect output_of(each("restore game", "drop game Sharp")).contains("0 stored, 1 put back.")
     expect details_of("cfg/server") == landed
   })
 }
 
 test "it does so without the record, or without the mods" with scenarios {
-  with_server(() => {
+  with_server("cfg/server", () => {
     landed = deploy_over(:full_folder)
-    remove_file(each("game/.modlayer/record.json", "mods/A/cfg/server"))
+    remove_file(each("game/.modlayer/record.json", "mods/Sharp/cfg/server"))
     _ = output_of("restore game")
     expect details_of("cfg/server") == landed
   })
 }
 
 test "it does so wherever a switch is killed, even to a mod that adds to it" with scenarios {
-  with_server(() => {
+  with_server("cfg/server", () => {
     landed = deploy_over(each(:empty_folder, :full_folder))
-    write_files(["mods/C/cfg/server/main"])
-    write_file("other", "C")
+    write_files(["mods/Other/cfg/server/main"])
+    write_file("other", "Other")
     expect output_of("preview game mods other").contains("\nput back cfg/server/\n")
 
     _ = interrupt_anywhere(each("restore game", "deploy game mods other"), kill)
@@ -122,7 +115,7 @@ test "it does so wherever a switch is killed, even to a mod that adds to it" wit
 }
 
 test "a folder that's really moved is refused, even with one stored below it" with scenarios {
-  with_server(() => {
+  with_server("cfg/server", () => {
     _ = deploy_over(each(:empty_folder, :full_folder))
     move_and_link("game/cfg", "elsewhere", "game/cfg", "/here/elsewhere")
     expect_refusal("restore game", moved_message("cfg"))
@@ -130,14 +123,14 @@ test "a folder that's really moved is refused, even with one stored below it" wi
 }
 
 test "a folder that a file superseded isn't taken for an update's" with scenarios {
-  with_server(() => {
-    _ = output_of("deploy game mods list")
+  with_server("cfg/server", () => {
+    _ = output_of("deploy game mods both")
     remove("game/cfg")
     name = each("cfg", "CFG")
     update(name, "new")
-    write_files(["mods/C/cfg"])
-    write_file("list", "C")
-    _ = interrupt_anywhere("deploy game mods list", kill)
+    write_files(["mods/Other/cfg"])
+    write_file("other", "Other")
+    _ = interrupt_anywhere("deploy game mods other", kill)
 
     for command in ["recover game", "restore game"] { _ = output_of(command) }
     expect visible_game() == ["{name} = new"]
