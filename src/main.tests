@@ -182,16 +182,11 @@ test "the game may reuse the name of a folder that was once made for links" with
   })
 }
 
-type Concurrent = CommandLine
-  where it is :deploy_sharp | :restore | :recover | :drop_retro | :report
-
-test "two commands at once act as if one ran after the other" (
-  first: Concurrent,
-  second: Concurrent,
-) with scenarios {
+test "two commands at once act as if one ran after the other" with scenarios {
   with_game(() => {
     _ = output_of("deploy game mods retro")
-    check_concurrent(first.arguments, second.arguments)
+    commands = [CommandLine.deploy_sharp, :restore, :recover, :drop_retro, :report]
+    check_concurrent(each(commands).arguments, each(commands).arguments)
   })
 }
 
@@ -629,18 +624,20 @@ test "whenever a folder is moved and linked back, the original game can still be
     link = if changes_case { names.join(parent, name.upper_ascii()) } else { "{folder.path}" }
     move_and_link("game/{folder.path}", "elsewhere", "game/{link}", target.path)
 
+    before = tree(".")
     var commands = copy surveying_commands
     if is_half_made { commands.push(:recover) }
     for command in commands {
       if folder is :untouched {
         _ = output_of(command.arguments)
       } else if has_mods {
-        expect_refusal(command.arguments, moved_message(link))
+        expect error_of(command.arguments) == moved_message(link)
       } else {
         _ = run_command(command.arguments)
       }
     }
 
+    if has_mods { expect tree(".") == before }
     move_back("game/{folder.path}", "elsewhere", "game/{link}")
     _ = output_of("restore game")
     expect tree("game") == original
