@@ -1,6 +1,6 @@
 // The games and mods that several files of tests start from.
 import server/scenarios { write_file }
-import ./machine { write_files }
+import ./machine { output_of, update, write_files }
 import ./main
 
 pub fn with_game(scene: fn()) {
@@ -22,6 +22,48 @@ pub fn with_game(scene: fn()) {
     ],
     scene,
   )
+}
+
+// That game once the list "both" is deployed.
+pub const with_both: List<Text> = [
+  "Data/",
+  "Data/Sea.dds -> retro sea",
+  "Data/Sky.dds -> sharp sky",
+  "Data/Trees/",
+  "Data/Trees/oak.nif -> sharp oak",
+  "game.exe = game",
+]
+
+pub const report_of_both = """
+  Rank  Mod    Files  Wins
+     1  Sharp      2     2
+     2  Retro      2     1
+
+  Winner  Overrides  Files
+  Sharp   Retro          1
+  Sharp   (game)         1
+  Retro   (game)         1
+
+  Path          Winner > overridden
+  DATA/SEA.DDS  Retro > (game)
+  data/sky.DDS  Sharp > Retro > (game)
+
+  """
+
+// Leaves the game so that a switch to "sharp" takes every kind of step.
+pub fn prepare_busy_switch() {
+  write_file("mods/Retro/Music/theme.ogg", "retro theme")
+  write_file("mods/Sharp/GAME.EXE", "sharp game")
+  _ = output_of("deploy game mods retro")
+  update("Data/Sky.dds", "new sky")
+}
+
+// Gives the game a folder that the mods add to, without overriding anything in it.
+pub fn add_dlc() {
+  write_file("game/Dlc/map", "game map")
+  for path in ["Sharp/dlc/extra", "Sharp/dlc/more", "Sharp/dlc/New/extra", "Retro/DLC/EXTRA"] {
+    write_file("mods/{path}", path)
+  }
 }
 
 // A game whose one file, at `path`, is overridden by Sharp. Retro only adds a file.

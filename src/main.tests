@@ -4,29 +4,13 @@ import unix { FileControl }
 import server/scenarios {
   check_concurrent, kill, main_host, power_loss, read_file, remove_file, run_command, write_file,
 }
-import ./games { CommandLine, with_game }
+import ./games { CommandLine, add_dlc, prepare_busy_switch, report_of_both, with_both, with_game }
 import ./machine {
   Arrival, change_advice, chmod, error_of, expect_refusal, holds_mods, interrupt,
   interrupt_anywhere, move_and_link, move_back, moved_message, output_of, remove, rename, symlink,
   tree, update, visible_game,
 }
 import ./names
-
-const report_of_both = """
-  Rank  Mod    Files  Wins
-     1  Sharp      2     2
-     2  Retro      2     1
-
-  Winner  Overrides  Files
-  Sharp   Retro          1
-  Sharp   (game)         1
-  Retro   (game)         1
-
-  Path          Winner > overridden
-  DATA/SEA.DDS  Retro > (game)
-  data/sky.DDS  Sharp > Retro > (game)
-
-  """
 
 test "the report shows who overrides whom" with scenarios {
   with_game(() => {
@@ -80,15 +64,6 @@ test "a wrong command line exits with 2" with scenarios {
     expect run_command(each("", "report game", "dance")).exit_code == 2
   })
 }
-
-const with_both: List<Text> = [
-  "Data/",
-  "Data/Sea.dds -> retro sea",
-  "Data/Sky.dds -> sharp sky",
-  "Data/Trees/",
-  "Data/Trees/oak.nif -> sharp oak",
-  "game.exe = game",
-]
 
 test "mods are deployed, switched and removed without a trace" with scenarios {
   with_game(() => {
@@ -197,151 +172,6 @@ test "two drops at once both take effect" with scenarios {
   })
 }
 
-// Leaves the game so that a switch to "sharp" takes every kind of step.
-fn prepare_busy_switch() {
-  write_file("mods/Retro/Music/theme.ogg", "retro theme")
-  write_file("mods/Sharp/GAME.EXE", "sharp game")
-  _ = output_of("deploy game mods retro")
-  update("Data/Sky.dds", "new sky")
-}
-
-const with_sharp: List<Text> = [
-  "Data/",
-  "Data/Sea.dds = game sea",
-  "Data/Sky.dds -> sharp sky",
-  "Data/Trees/",
-  "Data/Trees/oak.nif -> sharp oak",
-  "game.exe -> sharp game",
-]
-
-const updated_game: List<Text> = [
-  "Data/",
-  "Data/Sea.dds = game sea",
-  "Data/Sky.dds = new sky",
-  "game.exe = game",
-]
-
-fn expect_updated_game_restores() {
-  _ = output_of("restore game")
-  power_loss()
-  expect visible_game() == updated_game
-  expect tree("game/.modlayer/superseded").any(line => line.ends_with("Sky.dds = game sky"))
-}
-
-// `simulate` tries a kill, a power cut, a full disk and a failing disk at each file operation.
-test "whatever interrupts a switch, recovery leaves the old mods or the new" with scenarios {
-  with_game(() => {
-    prepare_busy_switch()
-    before = visible_game()
-    (command, after) = each(("deploy game mods sharp", with_sharp), ("restore game", updated_game))
-    exit_code = simulate(() => run_command(command).exit_code)
-    if exit_code == 0 { power_loss() } else { _ = output_of("recover game") }
-
-    expect visible_game() == after or (exit_code != 0 and visible_game() == before)
-    expect_updated_game_restores()
-  })
-}
-
-test "an interrupted switch can be abandoned for a restore" with scenarios {
-  with_game(() => {
-    prepare_busy_switch()
-    _ = simulate(() => run_command("deploy game mods sharp"))
-    expect_updated_game_restores()
-  })
-}
-
-test "an interrupted first deploy or last restore leaves no trace" with scenarios {
-  with_game(() => {
-    original = tree("game")
-    simulate(() => {
-      _ = run_command("deploy game mods both")
-      _ = run_command("restore game")
-    })
-
-    _ = output_of("restore game")
-    expect tree("game") == original
-  })
-}
-
-test "an update that comes between a kill and the recovery is kept" with scenarios {
-  with_game(() => {
-    prepare_busy_switch()
-    _ = interrupt_anywhere("deploy game mods sharp", kill)
-
-    update("game.exe", "new game")
-    update("Data/Sea.dds", "new sea")
-    _ = output_of("recover game")
-    _ = output_of("restore game")
-    expect visible_game()
-      == ["Data/", "Data/Sea.dds = new sea", "Data/Sky.dds = new sky", "game.exe = new game"]
-  })
-}
-
-test "a power cut can't lose an update, or the file that it superseded" with scenarios {
-  with_game(() => {
-    prepare_busy_switch()
-    if interrupt_anywhere("deploy game mods sharp", power_loss) is none { return }
-
-    // If the cut left "game" with two names, this replaces only one of them.
-    was_stored = tree("game").has(".modlayer/originals/game.exe = game")
-    update("game.exe", "next")
-    _ = output_of("restore game")
-    expect visible_game()
-      == ["Data/", "Data/Sea.dds = game sea", "Data/Sky.dds = new sky", "game.exe = next"]
-    kept = tree("game/.modlayer/superseded")
-    expect kept.any(line => line.ends_with("game.exe = game")) == was_stored
-    expect kept.any(line => line.ends_with("Sky.dds = game sky"))
-  })
-}
-
-test "recovery can itself be interrupted, and needs no list" with scenarios {
-  with_game(() => {
-    prepare_busy_switch()
-    chmod("game/Music", 0o555)
-    expect error_of("deploy game mods sharp")
-      == `"game/Music/theme.ogg": access is denied; `
-        + "the switch is half made, so run recover or restore"
-
-    expect output_of("status game").starts_with("A switch to Sharp is half made.")
-    chmod("game/Music", 0o755)
-    remove_file("sharp")
-
-    _ = simulate(() => run_command("recover game"))
-    _ = output_of("recover game")
-    expect visible_game() == with_sharp
-    expect output_of("recover game") == "There's no switch to finish.\n"
-    expect_updated_game_restores()
-  })
-}
-
-test "a goal that an update has made impossible can still be abandoned" with scenarios {
-  with_game(() => {
-    prepare_busy_switch()
-    chmod("game/Music", 0o555)
-    expect run_command("deploy game mods sharp").exit_code == 1
-    chmod("game/Music", 0o755)
-
-    update("Data/Trees", "new trees")
-    expect error_of(each("recover game", "status game"))
-      == `"Data/Trees" is a file, but Sharp/data/Trees/oak.nif needs a folder there`
-    _ = output_of("restore game")
-    expect visible_game() == (updated_game + ["Data/Trees = new trees"]).sorted()
-  })
-}
-
-test "the originals come back even if the record is lost" with scenarios {
-  with_game(() => {
-    original = tree("game")
-    _ = output_of("deploy game mods retro")
-    write_file("game/.modlayer/record.json", "damaged")
-    expect run_command("restore game").stderr.contains("delete that one file, and then restore")
-
-    remove_file("game/.modlayer/record.json")
-    _ = output_of(each("restore game", "recover game"))
-    expect tree("game") == original
-  })
-}
-
 test "an update that comes in the middle of a switch is kept" with scenarios {
   with_game(() => {
     prepare_busy_switch()
@@ -431,14 +261,6 @@ fn Quirk.impose(self) {
     :no_links => main_host().edit_disk(disk => { disk.supports_links = false })
     :no_exclusive_renames => main_host().edit_disk(disk => { disk.supports_new_renames = false })
     :ignores_case => main_host().edit_disk(disk => { disk.ignores_case = true })
-  }
-}
-
-// Gives the game a folder that the mods add to, without overriding anything in it.
-fn add_dlc() {
-  write_file("game/Dlc/map", "game map")
-  for path in ["Sharp/dlc/extra", "Sharp/dlc/more", "Sharp/dlc/New/extra", "Retro/DLC/EXTRA"] {
-    write_file("mods/{path}", path)
   }
 }
 
@@ -550,15 +372,6 @@ test "on a disk that ignores case, anything of an original's name takes its plac
 
     _ = output_of("restore game")
     expect read_file("game/.modlayer/superseded/1/Data/Sky.dds") == "game sky"
-  })
-}
-
-test "a file manager's file in the store doesn't leave a restore half made" with scenarios {
-  with_game(() => {
-    _ = output_of("deploy game mods both")
-    write_file("game/.modlayer/.directory", "[Dolphin]")
-    _ = output_of("restore game")
-    expect output_of("status game") == "No mods are deployed.\n"
   })
 }
 
