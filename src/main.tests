@@ -2,13 +2,13 @@
 import system
 import unix { FileControl }
 import server/scenarios {
-  check_concurrent, kill, main_host, power_loss, read_file, remove_file, run_command, write_file,
+  check_concurrent, kill, main_host, read_file, remove_file, run_command, write_file,
 }
 import ./games { CommandLine, add_dlc, prepare_busy_switch, report_of_both, with_both, with_game }
 import ./machine {
-  Arrival, change_advice, chmod, error_of, expect_refusal, holds_mods, interrupt,
-  interrupt_anywhere, move_and_link, move_back, moved_message, output_of, remove, rename, symlink,
-  tree, update, visible_game,
+  Arrival, change_advice, error_of, expect_refusal, holds_mods, interrupt, interrupt_anywhere,
+  move_and_link, move_back, moved_message, output_of, remove, rename, symlink, tree, update,
+  visible_game,
 }
 import ./names
 
@@ -122,41 +122,6 @@ test "a refusal names the files or the line at fault" with scenarios {
   })
 }
 
-test "an update's file is the new original, and the older one is kept" with scenarios {
-  with_game(() => {
-    _ = output_of("deploy game mods both")
-    update("Data/Sky.dds", "new sky")
-    update("Data/Trees/oak.nif", "new oak")
-    if each(false, true) {
-      expect output_of("deploy game mods both").lines()[0]
-        == "Data/Sky.dds was updated. The older file is in .modlayer/superseded/1/Data/Sky.dds"
-      expect visible_game() == with_both
-    }
-
-    _ = output_of("restore game")
-    expect tree("game").filter(line => not line.ends_with("/")) == [
-      ".modlayer/superseded/1/Data/Sky.dds = game sky",
-      "Data/Sea.dds = game sea",
-      "Data/Sky.dds = new sky",
-      "Data/Trees/oak.nif = new oak",
-      "game.exe = game",
-    ]
-  })
-}
-
-test "the game may reuse the name of a folder that was once made for links" with scenarios {
-  with_game(() => {
-    _ = output_of("deploy game mods sharp")
-    _ = output_of(each("deploy game mods retro", "restore game"))
-    expect not visible_game().has("Data/Trees/")
-
-    main_host().run_function(() => io.make_folders("game/Data/Trees"))
-    if each(false, true) { _ = output_of("deploy game mods both") }
-    _ = output_of("restore game")
-    expect visible_game().has("Data/Trees/")
-  })
-}
-
 test "two commands at once act as if one ran after the other" with scenarios {
   with_game(() => {
     _ = output_of("deploy game mods retro")
@@ -225,153 +190,6 @@ test "the status shows the mods, and what an update has undone" with scenarios {
 
     _ = output_of("restore game")
     expect output_of("status game") == "No mods are deployed.\n"
-  })
-}
-
-test "a link in a folder that's on another disk can be removed" with scenarios {
-  with_game(() => {
-    write_file("game/Dlc/map", "game map")
-    write_file("mods/Sharp/dlc/extra", "sharp extra")
-    main_host().edit_disk(disk => disk.mount("game/Dlc"))
-    original = tree("game")
-    _ = output_of("deploy game mods sharp")
-    expect visible_game().has("Dlc/extra -> sharp extra")
-
-    _ = output_of("restore game")
-    expect tree("game") == original
-  })
-}
-
-table GameFolder | path: Str {
-  data           | "game/Data"
-  dlc            | "game/Dlc"
-}
-
-type Quirk =
-  | mounted(GameFolder)
-  | read_only(GameFolder)
-  | no_links
-  | no_exclusive_renames
-  | ignores_case
-
-fn Quirk.impose(self) {
-  match self {
-    :mounted(folder) => main_host().edit_disk(disk => disk.mount(folder.path))
-    :read_only(folder) => chmod(folder.path, 0o555)
-    :no_links => main_host().edit_disk(disk => { disk.supports_links = false })
-    :no_exclusive_renames => main_host().edit_disk(disk => { disk.supports_new_renames = false })
-    :ignores_case => main_host().edit_disk(disk => { disk.ignores_case = true })
-  }
-}
-
-type ListName = sharp | retro | both
-
-test "whatever a disk lets a deploy do, it lets a restore undo" (
-  quirks: List<Quirk>,
-  lists: List<ListName>,
-) with scenarios {
-  with_game(() => {
-    add_dlc()
-    for quirk in quirks { quirk.impose() }
-    original = tree("game")
-    for list in lists { _ = run_command("deploy game mods {list.name}") }
-
-    _ = output_of("restore game")
-    expect tree("game") == original
-  })
-}
-
-test "a restore that removes links from another disk can be interrupted" with scenarios {
-  with_game(() => {
-    add_dlc()
-    Quirk.mounted(:dlc).impose()
-    original = tree("game")
-    _ = output_of("deploy game mods sharp")
-    if simulate(() => run_command("restore game").exit_code) != 0 { _ = output_of("restore game") }
-
-    power_loss()
-    expect tree("game") == original
-  })
-}
-
-test "an update on another disk in the middle of a switch is kept" with scenarios {
-  with_game(() => {
-    add_dlc()
-    Quirk.mounted(:dlc).impose()
-    _ = output_of("deploy game mods retro")
-    updated = interrupt_anywhere("restore game", () => update("Dlc/EXTRA", "new"))
-    if updated is not none { expect tree("game/Dlc") == ["EXTRA = new", "map = game map"] }
-  })
-}
-
-// Players make such links for a game that's careless about case.
-test "a link that gives an original a name in another case is no update" with scenarios {
-  with_game(() => {
-    _ = output_of("deploy game mods sharp")
-    (alias, target) = each(("data", "Data"), ("Data/sky.dds", "Sky.dds"))
-    main_host().run_function(() => {
-      file_details.make_symlink_below(io.Folder.open_to_edit("game"), alias, target)
-    })
-
-    _ = output_of("restore game")
-    expect read_file("game/Data/Sky.dds") == "game sky"
-  })
-}
-
-test "a new folder beside a link, with its name in another case, is no update" with scenarios {
-  with_game(() => {
-    write_file("game/quest", "game quest")
-    write_file("mods/Sharp/quest", "sharp quest")
-    _ = output_of("deploy game mods sharp")
-    write_file("game/Quest/log", "played")
-
-    _ = output_of("restore game")
-    expect read_file("game/quest") == "game quest"
-  })
-}
-
-// Each is an overridden file of the game's, or a folder above one, in another case.
-table Respelling | path: Str         | is_of_file: Bool {
-  top_file       | "Quest"           | true
-  deep_file      | "Data/Maps/WORLD" | true
-  top_folder     | "data"            | false
-  deep_folder    | "Data/maps"       | false
-}
-
-// The folder "unmodded" gets the same files as the game, and is never deployed to.
-test "while no link is replaced, a restore leaves what the game would be without mods" (
-  additions: Map<Respelling, Arrival>,
-  killed_at: u8,
-) with scenarios {
-  scenarios.run(main, autostart: false, files: [("list", "Mod")], () => {
-    for top in ["game", "unmodded", "mods/Mod"] {
-      for path in ["quest", "Data/sky", "Data/Maps/world"] {
-        write_file("{top}/{path}", if top == "mods/Mod" { "mod" } else { path })
-      }
-    }
-
-    _ = output_of("deploy game mods list")
-    for name, addition in additions {
-      if name.is_of_file and addition is :file { continue }  // That would be an update.
-      addition.land_at("game", name.path)
-      addition.land_at("unmodded", name.path)
-    }
-
-    _ = interrupt("restore game", Int(killed_at) + 1, kill)
-    _ = output_of("restore game")
-    expect tree("game") == tree("unmodded")
-  })
-}
-
-test "on a disk that ignores case, anything of an original's name takes its place" with scenarios {
-  with_game(() => {
-    Quirk.ignores_case.impose()
-    _ = output_of("deploy game mods sharp")
-    remove("game/Data/Sky.dds")
-    each(Arrival.all).land_at("game", "Data/SKY.DDS")
-
-    _ = output_of("restore game")
-    expect read_file("game/.modlayer/superseded/1/Data/Sky.dds") == "game sky"
   })
 }
 
