@@ -66,6 +66,12 @@ pub fn add_dlc() {
   }
 }
 
+// An earlier build's record of Sharp's deploy.
+pub const earlier_record = `{"goal":{"library":"/here/mods","mods":["Sharp"],"winners":{`
+  + `"data/sky.dds":{"mod":"Sharp","path":"data/sky.DDS"},`
+  + `"data/trees/oak.nif":{"mod":"Sharp","path":"data/Trees/oak.nif"}}},`
+  + `"made_folders":["data/trees"],"is_finished":true}`
+
 // A game whose one file, at `path`, is overridden by Sharp. Retro only adds a file.
 pub fn with_server(path: Str, scene: fn()) {
   scenarios.run(main.main, autostart: false, files: [("both", "Sharp\nRetro")], () => {
