@@ -34,6 +34,8 @@ pub const with_both: List<Text> = [
   "game.exe = game",
 ]
 
+pub const sharp_over_retro = "Deployed: Sharp > Retro\n"
+
 pub const report_of_both = """
   Rank  Mod    Files  Wins
      1  Sharp      2     2
