@@ -140,7 +140,7 @@ fn Rule.moved(self, path: Str) -> Text? {
 }
 
 // The player leaves a place off the list while it covers no file, or would put one at the top.
-// main.tests has those refusals.
+// placing.tests has those refusals.
 fn Model.rules_of(self, mod: Str) -> List<Rule> {
   (@rules.get(mod) else return []).filter(rule => {
     moved = @files_of(mod).filter_map(file => rule.moved(file.path))

@@ -1,7 +1,13 @@
 // Runs the real main on mods that aren't laid out like the game.
+import file_details
 import io
+import system
 import server/scenarios { kill, main_host, remove_file, run_command, write_file }
-import ./machine { change_advice, interrupt_anywhere, output_of, tree, visible_game, write_files }
+import ./games { report_of_both, sharp_over_retro, with_both, with_game }
+import ./machine {
+  Arrival, change_advice, expect_refusal, interrupt_anywhere, output_of, symlink, tree,
+  visible_game, write_files,
+}
 import ./main
 
 const dark_list = """
@@ -206,5 +212,121 @@ test "a TO with an odd name is deployed, and leaves no trace" with scenarios {
     expect output_of("status game") == "Deployed: Shade\n"
     _ = output_of("restore game")
     expect tree("game") == original
+  })
+}
+
+test "a skipped file hides nothing, and is named only if it was linked" with scenarios {
+  with_game(() => {
+    _ = output_of("deploy game mods both")
+    write_file("list", "/skip **/sea.*\nSharp\n  /skip DATA/sky.dds\nRetro")
+    write_file("mods/Sharp/data/sky.DDS", "patched")
+    expect output_of("deploy game mods list")
+      == "Sharp/data/sky.DDS has changed since it was deployed.\n{change_advice}"
+        + "Links: 1 made, 2 removed. Originals: 0 stored, 1 put back.\n{sharp_over_retro}"
+    expect visible_game()[1..3] == ["Data/Sea.dds = game sea", "Data/Sky.dds -> retro sky"]
+
+    write_file("mods/Sharp/data/sky.DDS", "patched again")
+    remove_file("mods/Retro/DATA/SEA.DDS")
+    expect output_of("status game") == sharp_over_retro
+  })
+}
+
+// Each of these gets a mod refused, unless it's left out.
+type Clutter = link | twins | store_file | full_store | empty_store | locked
+
+fn Clutter.add_in(self, folder: Str) {
+  main_host().run_function(() => {
+    top = io.Folder.open_or_create(system.any_path(folder))
+    match self {
+      :link => file_details.make_symlink_below(top, "link", "elsewhere")
+      :twins => for name in ["a", "A"] { top.save(name, "") }
+      :store_file => top.save(".MODLAYER", "")
+      :full_store => {
+        top.make_folders(".modlayer")
+        top.save(".modlayer/record.json", "")
+      }
+      :empty_store => top.make_folders(".modlayer/originals")
+      :locked => file_details.chmod(system.any_path(folder), 0)
+    }
+  })
+}
+
+test "what's left out causes no refusal" with scenarios {
+  with_game(() => {
+    each(Clutter.all).add_in("mods/Sharp/Extra")
+    expect run_command("deploy game mods both").exit_code == 1
+
+    rule = each(
+      "/skip extra",
+      "/skip extra/*",
+      "/skip **/e*a/**/*",
+      "/place data -> data",
+      "/place extra -> a\n/place . -> .\n/skip extra",
+    )
+    write_file("list", "Sharp\n{rule}\nRetro")
+    expect output_of("report game mods list") == report_of_both
+    _ = output_of("deploy game mods list")
+    expect visible_game() == with_both
+  })
+}
+
+test "a mod's .modlayer is let off once all that's in it is skipped" with scenarios {
+  with_game(() => {
+    Clutter.full_store.add_in("mods/Sharp")
+    write_file("list", "/skip **/*.json\nSharp\nRetro")
+    expect output_of("report game mods list") == report_of_both
+  })
+}
+
+test "a mod's .modlayer is refused even if a place would rename it" with scenarios {
+  with_game(() => {
+    Clutter.full_store.add_in("mods/Sharp")
+    write_file("list", "Sharp\n/place {each(".modlayer", ".modlayer/record.json")} -> a")
+    expect_refusal("deploy game mods list", `"Sharp/.modlayer": this name is modlayer's own`)
+  })
+}
+
+test "what loses its name to an earlier place causes no refusal" with scenarios {
+  with_game(() => {
+    for clutter in [Clutter.link, Clutter.twins] { clutter.add_in("mods/Sharp/Odd") }
+    for name in ["a", "link"] { write_file("mods/Sharp/Plain/{name}", "plain") }
+    write_file("list", "Sharp\n/place odd -> New\n/place plain -> New")
+    expect_refusal(
+      "deploy game mods list",
+      `"Sharp/Odd/link": a mod may hold only regular files and folders`,
+    )
+
+    write_file("list", "Sharp\n/place plain -> New\n/place odd -> New")
+    _ = output_of("deploy game mods list")
+    expect tree("game/New") == ["a -> plain", "link -> plain"]
+  })
+}
+
+test "a FROM that can't be placed is refused, even if it would be left out" with scenarios {
+  with_game(() => {
+    symlink("/here/mods/Retro", "mods/Sharp/to")
+    absent = "the mod has no such file or folder to place"
+    (place, message) = each(
+      ("dat -> a", absent),
+      ("data/* -> a", absent),
+      ("to/DATA -> a", absent),
+      ("data/trees/oak.nif -> .", "a file needs its whole new path, and can't be placed at ."),
+    )
+    rules = "{each("", "/skip *", "/place . -> a")}\n/place {place}"
+    write_file("list", "Sharp\n{rules}")
+    for command in ["deploy", "preview", "report"] {
+      expect_refusal("{command} game mods list", "line 3 of the list: {message}")
+    }
+
+    write_file("list", "Retro\n-Sharp\n{rules}")
+    expect output_of("report game mods list") == output_of("report game mods retro")
+  })
+}
+
+test "a FROM may be empty, or inside what's skipped" with scenarios {
+  with_game(() => {
+    Arrival.empty_folder.land_at("mods", "Sharp/Empty")
+    write_file("list", "Sharp\n/skip data\n/place data/trees/oak.nif -> a\n/place empty -> .")
+    expect output_of("preview game mods list") == "Nothing needs to change.\n"
   })
 }
