@@ -1,14 +1,65 @@
-// These tests run the real main on a simulated machine.
-import server/scenarios { check_concurrent, run_command, write_file }
-import ./games { CommandLine, prepare_busy_switch, report_of_both, with_both, with_game }
-import ./machine {
-  expect_refusal, interrupt_anywhere, output_of, symlink, tree, update, visible_game,
+// Runs the real main on a simulated machine, through the everyday use of its commands.
+import server/scenarios { run_command, write_file }
+import ./games { prepare_busy_switch, report_of_both, with_both, with_game }
+import ./machine { expect_refusal, output_of, symlink, tree, update, visible_game }
+
+test "mods are deployed, switched and removed without a trace" with scenarios {
+  with_game(() => {
+    (original, mods) = (tree("game"), tree("mods"))
+    expect output_of("deploy game mods retro")
+      == "Links: 2 made, 0 removed. Originals: 2 stored, 0 put back.\nDeployed: Retro\n"
+    expect output_of("deploy game mods both")
+      == "Links: 2 made, 1 removed. Originals: 0 stored, 0 put back.\nDeployed: Sharp > Retro\n"
+    expect visible_game() == with_both
+    expect output_of("report game mods both") == report_of_both
+
+    expect output_of(each("restore game", "deploy game mods none"))
+      == "Links: 0 made, 3 removed. Originals: 0 stored, 2 put back.\nNo mods are deployed.\n"
+    expect tree("game") == original and tree("mods") == mods
+  })
 }
 
-test "the report shows who overrides whom" with scenarios {
+test "a preview lists the steps, and takes none" with scenarios {
   with_game(() => {
-    expect output_of("report game mods both") == report_of_both
-    expect output_of("report game mods none") == "No mods are enabled.\n"
+    expect output_of("preview game mods none") == "Nothing needs to change.\n"
+    prepare_busy_switch()
+    before = tree("game")
+    expect output_of("preview game mods sharp") == """
+      set aside the older original of Data/Sky.dds
+      unlink Data/Sea.dds
+      unlink Music/theme.ogg
+      remove Music/
+      make Data/Trees/
+      store Data/Sky.dds
+      store game.exe
+      put back Data/Sea.dds
+      link game.exe -> /here/mods/Sharp/GAME.EXE
+      link Data/Trees/oak.nif -> /here/mods/Sharp/data/Trees/oak.nif
+      link Data/Sky.dds -> /here/mods/Sharp/data/sky.DDS
+
+      """
+    expect tree("game") == before
+  })
+}
+
+test "the status shows the mods, and what an update has undone" with scenarios {
+  with_game(() => {
+    expect output_of("status game") == "No mods are deployed.\n"
+    _ = output_of("deploy game mods both")
+    expect output_of("status game") == "Deployed: Sharp > Retro\n"
+
+    update("Data/Sea.dds", "new sea")
+    expect output_of("status game") == """
+      Deployed: Sharp > Retro
+      The game has changed since. Deploying again would:
+        set aside the older original of Data/Sea.dds
+        store Data/Sea.dds
+        link Data/Sea.dds -> /here/mods/Retro/DATA/SEA.DDS
+
+      """
+
+    _ = output_of("restore game")
+    expect output_of("status game") == "No mods are deployed.\n"
   })
 }
 
@@ -58,22 +109,6 @@ test "a wrong command line exits with 2" with scenarios {
   })
 }
 
-test "mods are deployed, switched and removed without a trace" with scenarios {
-  with_game(() => {
-    (original, mods) = (tree("game"), tree("mods"))
-    expect output_of("deploy game mods retro")
-      == "Links: 2 made, 0 removed. Originals: 2 stored, 0 put back.\nDeployed: Retro\n"
-    expect output_of("deploy game mods both")
-      == "Links: 2 made, 1 removed. Originals: 0 stored, 0 put back.\nDeployed: Sharp > Retro\n"
-    expect visible_game() == with_both
-    expect output_of("report game mods both") == report_of_both
-
-    expect output_of(each("restore game", "deploy game mods none"))
-      == "Links: 0 made, 3 removed. Originals: 0 stored, 2 put back.\nNo mods are deployed.\n"
-    expect tree("game") == original and tree("mods") == mods
-  })
-}
-
 test "a refused switch changes nothing" with scenarios {
   with_game(() => {
     _ = output_of("deploy game mods retro")
@@ -112,76 +147,5 @@ test "a refusal names the files or the line at fault" with scenarios {
     write_file("mods/Retro/Game.exe", "")
     write_file(path, contents)
     expect_refusal("deploy game mods retro", message)
-  })
-}
-
-test "two commands at once act as if one ran after the other" with scenarios {
-  with_game(() => {
-    _ = output_of("deploy game mods retro")
-    commands = [CommandLine.deploy_sharp, :restore, :recover, :drop_retro, :report]
-    check_concurrent(each(commands).arguments, each(commands).arguments)
-  })
-}
-
-test "two drops at once both take effect" with scenarios {
-  with_game(() => {
-    _ = output_of("deploy game mods both")
-    check_concurrent("drop game Sharp", "drop game Retro")
-  })
-}
-
-test "an update that comes in the middle of a switch is kept" with scenarios {
-  with_game(() => {
-    prepare_busy_switch()
-    path = each("Data/Sea.dds", "Data/Sky.dds", "game.exe", "Music/theme.ogg")
-    updated = interrupt_anywhere("deploy game mods sharp", () => update(path, "newest"))
-    if updated is none { update(path, "newest") }
-
-    _ = output_of("restore game")
-    expect visible_game().has("{path} = newest")
-  })
-}
-
-test "a preview lists the steps, and takes none" with scenarios {
-  with_game(() => {
-    expect output_of("preview game mods none") == "Nothing needs to change.\n"
-    prepare_busy_switch()
-    before = tree("game")
-    expect output_of("preview game mods sharp") == """
-      set aside the older original of Data/Sky.dds
-      unlink Data/Sea.dds
-      unlink Music/theme.ogg
-      remove Music/
-      make Data/Trees/
-      store Data/Sky.dds
-      store game.exe
-      put back Data/Sea.dds
-      link game.exe -> /here/mods/Sharp/GAME.EXE
-      link Data/Trees/oak.nif -> /here/mods/Sharp/data/Trees/oak.nif
-      link Data/Sky.dds -> /here/mods/Sharp/data/sky.DDS
-
-      """
-    expect tree("game") == before
-  })
-}
-
-test "the status shows the mods, and what an update has undone" with scenarios {
-  with_game(() => {
-    expect output_of("status game") == "No mods are deployed.\n"
-    _ = output_of("deploy game mods both")
-    expect output_of("status game") == "Deployed: Sharp > Retro\n"
-
-    update("Data/Sea.dds", "new sea")
-    expect output_of("status game") == """
-      Deployed: Sharp > Retro
-      The game has changed since. Deploying again would:
-        set aside the older original of Data/Sea.dds
-        store Data/Sea.dds
-        link Data/Sea.dds -> /here/mods/Retro/DATA/SEA.DDS
-
-      """
-
-    _ = output_of("restore game")
-    expect output_of("status game") == "No mods are deployed.\n"
   })
 }

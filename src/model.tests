@@ -518,7 +518,7 @@ fn Model.recover(edit self) {
   expect tree("game") == before
 }
 
-// Compares the rows of the report. An example in main.tests checks their order and their spacing.
+// Compares the rows of the report. An example in report.tests checks their order and spacing.
 fn Model.check_report(self, order: [Text]) {
   before = tree("game")
   lines = output_of("report game mods list").lines().map(line => line.words().list().join(" "))

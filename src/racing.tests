@@ -1,10 +1,37 @@
-// Runs the real main while an update lands in the game.
+// Runs the real main while another command runs, or an update lands in the game.
 import io
-import server/scenarios { kill, main_host, remove_file, write_file }
-import ./games { with_server }
+import server/scenarios { check_concurrent, kill, main_host, remove_file, write_file }
+import ./games { CommandLine, prepare_busy_switch, with_game, with_server }
 import ./machine {
   Arrival, details_of, expect_refusal, interrupt_anywhere, move_and_link, moved_message, output_of,
   remove, update, visible_game, write_files,
+}
+
+test "two commands at once act as if one ran after the other" with scenarios {
+  with_game(() => {
+    _ = output_of("deploy game mods retro")
+    commands = [CommandLine.deploy_sharp, :restore, :recover, :drop_retro, :report]
+    check_concurrent(each(commands).arguments, each(commands).arguments)
+  })
+}
+
+test "two drops at once both take effect" with scenarios {
+  with_game(() => {
+    _ = output_of("deploy game mods both")
+    check_concurrent("drop game Sharp", "drop game Retro")
+  })
+}
+
+test "an update that comes in the middle of a switch is kept" with scenarios {
+  with_game(() => {
+    prepare_busy_switch()
+    path = each("Data/Sea.dds", "Data/Sky.dds", "game.exe", "Music/theme.ogg")
+    updated = interrupt_anywhere("deploy game mods sharp", () => update(path, "newest"))
+    if updated is none { update(path, "newest") }
+
+    _ = output_of("restore game")
+    expect visible_game().has("{path} = newest")
+  })
 }
 
 test "a restore works after a file becomes a folder during a deploy" with scenarios {
