@@ -412,7 +412,7 @@ test "an older build's mod is dropped if it can't be overriding another" with sc
   })
 }
 
-test "if it may be, it's refused until the next deploy" with scenarios {
+test "an older build's mod that may be overriding another needs a deploy first" with scenarios {
   with_four_skies(() => {
     forget_overridden()
     if each(false, true) { _ = output_of("drop game Retro") }
@@ -447,7 +447,7 @@ test "an older build's lost file is passed over, unless it may be overriding ano
   })
 }
 
-test "the help shows the command" with scenarios {
+test "the help shows how to drop a mod" with scenarios {
   with_four_mods(() => {
     expect output_of("--help").lines().any(line => line.trim().starts_with("drop "))
     expect output_of("drop --help").contains("GAME MOD")

@@ -693,14 +693,15 @@ test "any history of switches, kills and updates matches the model" (
 
 // Most generated histories are short, and their kills come early. In these, a switch is usually
 // followed by changes that meet its links.
-test "so does a long history" (seed: u64) with scenarios {
+test "a long history matches the model" (seed: u64) with scenarios {
   var rng = random.new(seed)
   game = List.filled_by(rng.below(4), _ => any_place(edit rng))
   mods = List.filled_by(8, _ => (any_mod(edit rng), any_place(edit rng)))
   check_history(game, mods, List.filled_by(38, _ => any_event(edit rng)))
 }
 
-test "so does a long history in which the rules keep changing" (seed: u64) with scenarios {
+test "a long history in which the rules keep changing matches the model" (seed: u64)
+    with scenarios {
   var rng = random.new(seed)
   game = List.filled_by(rng.below(4), _ => any_place(edit rng))
   mods = List.filled_by(16, _ => (any_mod(edit rng), any_place(edit rng)))
@@ -713,7 +714,8 @@ test "so does a long history in which the rules keep changing" (seed: u64) with 
   check_history(game, mods, history)
 }
 
-test "so does a long history in which mods keep being dropped" (seed: u64) with scenarios {
+test "a long history in which mods keep being dropped matches the model" (seed: u64)
+    with scenarios {
   var rng = random.new(seed)
   game = List.filled_by(rng.below(4), _ => any_file_place(edit rng))
   mods = List.filled_by(12, _ => (any_mod(edit rng), any_file_place(edit rng)))

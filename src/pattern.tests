@@ -20,7 +20,7 @@ test "two stars and a slash stand for any folders, or none" {
   expect not covers(each("a**/c", "***/c"), each("a/b/c", "c", "ac"))
 }
 
-test "nothing else is special" {
+test "only stars are special in a pattern" {
   pattern = each("?", "[a]", `{a,b}`, `\a`, `a\`, "!b", `\?`)
   expect covers(pattern, pattern) and not covers(pattern, "a")
   expect covers(`\*`, `\a`)
@@ -31,7 +31,7 @@ test "many stars don't make a match slow" {
   expect not covers("*a".repeat(50) + "b", "a".repeat(250))
 }
 
-// The ticket's words, a byte at a time.
+// A plain reading of what README.md says that a pattern matches, a byte at a time.
 fn plainly_covers(pattern: [u8], path: [u8], starts_name: Bool = true) -> Bool {
   if pattern.is_empty() { return path.is_empty() or path[0] == '/' }
 
@@ -55,7 +55,7 @@ fn paths_of(parts: [Text], depth: Int) -> List<Text> {
   parts + paths_of(parts, depth - 1).flat_map(path => parts.map(part => "{path}/{part}"))
 }
 
-test "every short pattern matches as the ticket says" {
+test "every short pattern agrees with a plain matcher" {
   paths = paths_of(["a", "B", "ab", "aba"], 4)
   for pattern in paths_of(["A", "b", "*", "**", "a*a", "**b"], 4) {
     for path in paths {

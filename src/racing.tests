@@ -69,7 +69,7 @@ test "whatever an update brings, and whenever, a restore leaves it whole" with s
   })
 }
 
-test "so it does if a file replaces the folder that a switch is working in" with scenarios {
+test "a restore keeps a file that replaced the folder that a switch was working in" with scenarios {
   with_server("cfg/server", () => {
     command = each("deploy game mods both", "drop game Sharp", "restore game")
     if not command.starts_with("deploy") { _ = output_of("deploy game mods both") }
@@ -103,7 +103,7 @@ fn deploy_over(folder: Arrival) -> List<Text> {
   details_of(".modlayer/originals/cfg/server")
 }
 
-test "a folder that's already stored comes back whole" with scenarios {
+test "a mislaid folder clashes with the mod's file, and comes back whole" with scenarios {
   with_server("cfg/server", () => {
     landed = deploy_over(each(:empty_folder, :full_folder))
     if each(false, true) { remove("game/cfg/server") }
@@ -118,7 +118,7 @@ test "a folder that's already stored comes back whole" with scenarios {
   })
 }
 
-test "it does so without the record, or without the mods" with scenarios {
+test "a mislaid folder comes back without the record, or without the mods" with scenarios {
   with_server("cfg/server", () => {
     landed = deploy_over(:full_folder)
     remove_file(each("game/.modlayer/record.json", "mods/Sharp/cfg/server"))
@@ -127,7 +127,7 @@ test "it does so without the record, or without the mods" with scenarios {
   })
 }
 
-test "it does so wherever a switch is killed, even to a mod that adds to it" with scenarios {
+test "a mislaid folder survives any kill, even of a deploy that adds to it" with scenarios {
   with_server("cfg/server", () => {
     landed = deploy_over(each(:empty_folder, :full_folder))
     write_files(["mods/Other/cfg/server/main"])
