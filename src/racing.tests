@@ -4,8 +4,9 @@ import server/scenarios { check_concurrent, kill, main_host, remove_file, write_
 import ./games { CommandLine, prepare_busy_switch, with_game, with_server }
 import ./machine {
   Arrival, details_of, expect_refusal, interrupt_anywhere, move_and_link, moved_message, output_of,
-  remove, update, visible_game, write_files,
+  remove, tree, update, visible_game, write_files,
 }
+import ./main
 
 test "two commands at once act as if one ran after the other" with scenarios {
   with_game(() => {
@@ -124,6 +125,25 @@ test "a mislaid folder comes back without the record, or without the mods" with 
     remove_file(each("game/.modlayer/record.json", "mods/Sharp/cfg/server"))
     _ = output_of("restore game")
     expect details_of("cfg/server") == landed
+  })
+}
+
+test "an older build's mislaid folder comes back without its link or the mods" with scenarios {
+  scenarios.run(main.main, autostart: false, files: [("game/cfg/motd", "hello")], () => {
+    write_file(
+      "game/.modlayer/record.json",
+      `{"goal":{"library":"/no-such-mods","mods":["A"],`
+        + `"winners":{"cfg/server":{"mod":"A","path":"cfg/server"}}},`
+        + `"made_folders":[],"is_finished":true}`,
+    )
+    for name in ["main", "rules"] {
+      write_file("game/.modlayer/originals/cfg/server/{name}", "new")
+    }
+
+    expect output_of("restore game")
+      == "Links: 0 made, 0 removed. Originals: 0 stored, 1 put back.\nNo mods are deployed.\n"
+    expect tree("game/cfg")
+      == ["motd = hello", "server/", "server/main = new", "server/rules = new"]
   })
 }
 

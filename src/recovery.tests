@@ -1,7 +1,10 @@
 // Runs the real main, interrupts a switch, and then finishes or abandons it.
 import server/scenarios { kill, power_loss, remove_file, run_command, write_file }
 import ./games { prepare_busy_switch, with_game }
-import ./machine { chmod, error_of, interrupt_anywhere, output_of, tree, update, visible_game }
+import ./machine {
+  chmod, error_of, expect_refusal, interrupt_anywhere, output_of, tree, update, visible_game,
+}
+import ./main
 
 const with_sharp: List<Text> = [
   "Data/",
@@ -137,6 +140,23 @@ test "the originals come back even if the record is lost" with scenarios {
     remove_file("game/.modlayer/record.json")
     _ = output_of(each("restore game", "recover game"))
     expect tree("game") == original
+  })
+}
+
+test "a stored original with no record is a half-made restore" with scenarios {
+  scenarios.run(main.main, autostart: false, () => {
+    write_file("game/Game.exe", "game")
+    write_file("game/.modlayer/originals/Data/Sky.dds", "plain sky")
+    expect output_of("status game") == """
+      A switch to the original game is half made. Run recover to finish it.
+        make Data/
+        put back Data/Sky.dds
+
+      """
+    expect_refusal("drop game Sharp", "a switch is half made, so run recover first")
+    expect output_of("recover game")
+      == "Links: 0 made, 0 removed. Originals: 0 stored, 1 put back.\nNo mods are deployed.\n"
+    expect tree("game") == ["Data/", "Data/Sky.dds = plain sky", "Game.exe = game"]
   })
 }
 

@@ -3,7 +3,7 @@ import file_details
 import io
 import server/scenarios { kill, main_host, read_file, write_file }
 import ./games { with_both, with_game }
-import ./machine { Arrival, interrupt, output_of, tree, update, visible_game }
+import ./machine { Arrival, interrupt, output_of, tree, update, visible_game, write_files }
 import ./main
 
 test "an update's file is the new original, and the older one is kept" with scenarios {
@@ -97,5 +97,43 @@ test "while no link is replaced, a restore leaves what the game would be without
     _ = interrupt("restore game", Int(killed_at) + 1, kill)
     _ = output_of("restore game")
     expect tree("game") == tree("unmodded")
+  })
+}
+
+test "a real file beside a link, with its name in another case, is an update" with scenarios {
+  lists: List<(Str, [u8])> = [
+    ("list.txt", "# From Windows\r\n+SHARP\r\n-Uninstalled\r\n"),
+    ("none.txt", "-Sharp\n"),
+  ]
+  scenarios.run(main.main, autostart: false, files: lists, () => {
+    write_files([
+      "game/Data/Sky.dds",
+      "game/Data/Sea.dds",
+      "mods/Sharp/data/sky.dds",
+      "mods/Sharp/data/sea.dds",
+      "mods/Sharp/data/tex/hd/rock.dds",
+    ])
+    expect output_of("deploy game mods list.txt")
+      == "Links: 3 made, 0 removed. Originals: 2 stored, 0 put back.\nDeployed: Sharp\n"
+    expect output_of("recover game") == "There's no switch to finish.\n"
+
+    write_file("game/Data/SKY.DDS", "new sky")
+    expect output_of("preview game mods none.txt") == """
+      set aside the older original of Data/Sky.dds
+      unlink Data/Sea.dds
+      unlink Data/Sky.dds
+      unlink Data/tex/hd/rock.dds
+      remove Data/tex/hd/
+      remove Data/tex/
+      put back Data/Sea.dds
+
+      """
+    expect output_of("restore game") == """
+      Data/Sky.dds was updated. The older file is in .modlayer/superseded/1/Data/Sky.dds
+      Links: 0 made, 3 removed. Originals: 0 stored, 1 put back.
+      No mods are deployed.
+
+      """
+    expect tree("game/Data") == ["SKY.DDS = new sky", "Sea.dds = Data/Sea.dds"]
   })
 }
