@@ -1,4 +1,9 @@
-// Finds the mods' files that are no longer as the latest deploy found them.
+// Finds the mods' files that are no longer as the latest deploy found them. Two words for a
+// file that isn't there differ on purpose:
+// - It's *missing* if it can't be found as a regular file, for any reason. That only gets it named,
+//   so a disk error or an unmounted disk is enough.
+// - It's *lost* if it's missing, and its mod is known not to have it any more. A drop unlinks and
+//   forgets such a file, so a disk error or an unmounted disk mustn't count.
 import file_details
 import io
 import system
@@ -29,7 +34,7 @@ pub fn Changes.since(deployed: Goal) -> Changes {
 pub fn lost_files(goal: Goal) -> Set<Source> {
   var lost = Set<Source>(), unfilled = Set<Text>()
   for key, winner in goal.winners {
-    if not is_gone(goal.library, winner) { continue }
+    if not is_known_missing(goal.library, winner) { continue }
     lost.add(winner)
     unfilled.add(key)
   }
@@ -39,15 +44,15 @@ pub fn lost_files(goal: Goal) -> Set<Source> {
   for file in goal.overridden else [] {
     key = key_of(file.in_game())
     if not unfilled.has(key) { continue }
-    if is_gone(goal.library, file) { lost.add(file) } else { unfilled.swap_remove(key) }
+    if is_known_missing(goal.library, file) { lost.add(file) } else { unfilled.swap_remove(key) }
   }
 
   // This comes last, since the mods' disk may be unmounted at any moment.
   if has_anything(goal.library) { lost } else { Set() }
 }
 
-// Whether a file is known to be gone. A disk error shows nothing of the kind.
-fn is_gone(library: Str, file: Source) -> Bool {
+// Whether the disk says that there's no regular file. An error shows nothing of the kind.
+fn is_known_missing(library: Str, file: Source) -> Bool {
   path = system.any_path("{library}/{file.in_library()}")
   found = file_details.metadata(path, follow: false) catch _ { return false }
   found?.kind != :file

@@ -1,7 +1,7 @@
 // Works out what's left of a deployed game's goal, when a mod is dropped or has lost files.
 import printf { replace_control_chars }
 import system
-import ./changes
+import ./changes { Changes }
 import ./names { key_of }
 import ./ranking { Mod, Source, are_by_key, is_in_any }
 import ./record { Goal, Record }
@@ -49,7 +49,14 @@ pub fn Remainder.of(before: Record, typed: Str) -> Remainder {
   Remainder { goal: passing_over(others, lost), lost }
 }
 
-pub fn without_lost(goal: Goal) -> Goal {
+// The goal that the status's steps lead to. A deploy wouldn't find a lost file, but a recovery
+// would link it.
+pub fn status_goal(saved: Record, found: Changes) -> Goal {
+  may_have_lost = not found.missing.is_empty()  // This saves looking at every file again.
+  if saved.is_finished and may_have_lost { without_lost(saved.goal) } else { saved.goal }
+}
+
+fn without_lost(goal: Goal) -> Goal {
   claim if succeeds { avoids_lost(result) }
 
   passing_over(goal, changes.lost_files(goal))

@@ -125,10 +125,7 @@ fn inspect<E>(folder: Path, describe: fn(io.Folder, Record) -> Text fails E) -> 
 fn status(game: io.Folder, saved: Record) -> Text {
   changes = Changes.since(saved.goal)
   notices = messages.changes_text(changes)
-
-  // A deploy wouldn't find a lost file, but a recovery would link it.
-  skips_lost = saved.is_finished and not changes.missing.is_empty()
-  goal = if skips_lost { dropping.without_lost(saved.goal) } else { saved.goal }
+  goal = dropping.status_goal(saved, changes)
   repairs = switch.preview(game, saved, goal) catch Clash(clash) {
     io.write_stdout(notices)  // The update that caused the clash may have spoiled a mod too.
     fail clash

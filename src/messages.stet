@@ -14,7 +14,7 @@ pub fn outcome_text(outcome: Outcome) -> Text {
       + "Originals: {plan.store.size} stored, {plan.put_back.size + plan.bring_back.size} put back."
   )
   lines.push(mods_line(outcome.mods))
-  printable(changed_lines(outcome.changed) + missing_lines(outcome.lost) + lines)
+  changes_text(outcome.changes) + printable(lines)
 }
 
 pub fn plan_text(plan: Plan) -> Text {

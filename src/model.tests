@@ -242,7 +242,7 @@ fn Model.current(self, file: File) -> File? {
   @files.first_where(now => now.owner == file.owner and now.path == file.real_path())
 }
 
-// The lines about the goal's winners that have changed, and those about the ones that are gone.
+// The lines about the goal's winners that have changed, and those about the missing ones.
 fn Model.notices(self) -> (Text, Text) {
   var changed = "", missing = List<File>()
   for file in @goal.winners().sorted_by(file => file.name()) {

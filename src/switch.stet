@@ -16,8 +16,8 @@ pub data Outcome {
   mods: List<Text>,
   plan: Plan,
   retired: List<Retired>,
-  changed: List<Text> = [],  // the mods' files that changed while they were deployed
-  lost: List<Text> = [],     // those that a drop passed over
+  // The mods' files to name. The only missing ones are the lost files that a drop passed over.
+  changes: Changes = Changes {},
 }
 
 pub data HalfMade { cause: io.Error }
@@ -39,14 +39,16 @@ pub fn drop(game: io.Folder, mod: Str) -> Outcome {
 
   before = resume(game)
   Remainder { goal, lost } = Remainder.of(before, mod)
-  Outcome { ..run_noting_changes(game, before, goal), lost: lost.map(file => file.in_library()) }
+  var outcome = run_noting_changes(game, before, goal)
+  outcome.changes.missing = lost.map(file => file.in_library())
+  outcome
 }
 
 fn run_noting_changes(game: io.Folder, before: Record, goal: Goal) -> Outcome {
   outcome = run(game, before, goal)
 
   // This comes last, since a link can be written through until it's removed.
-  Outcome { ..outcome, changed: Changes.since(before.goal).changed }
+  Outcome { ..outcome, changes: Changes { changed: Changes.since(before.goal).changed } }
 }
 
 // Finishes a half-made switch, or returns none if there isn't one. The steps are planned afresh,
