@@ -5,4 +5,4 @@ limits src/main.stet
   may read anything  // The record, and not the command line, tells status where the mods are.
   may edit $1  // The game, and never the mods.
   only src/moved may use src/survey.Survey.of  // So every command refuses a moved folder.
-  only src/changes may use system.any_path
+  only src/installed may use system.any_path

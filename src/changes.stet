@@ -4,11 +4,9 @@
 //   so a disk error or an unmounted disk is enough.
 // - It's *lost* if it's missing, and its mod is known not to have it any more. A drop unlinks and
 //   forgets such a file, so a disk error or an unmounted disk mustn't count.
-import file_details
-import io
-import system
+import ./installed { has_anything, is_known_missing, stamp_at }
 import ./names { key_of }
-import ./ranking { Source, Stamp }
+import ./ranking { Source }
 import ./record { Goal }
 
 // Each path is below the mods folder.
@@ -20,10 +18,11 @@ pub fn Changes.since(deployed: Goal) -> Changes {
 
   var changes = Changes {}
   for _, winner in deployed.winners {
-    path = winner.in_library()
-    match stamp_at("{deployed.library}/{path}") {
-      none => changes.missing.push(path)
-      some(now) => if winner.stamp is some(then) and then != now { changes.changed.push(path) }
+    match stamp_at(deployed.target_of(winner)) {
+      none => changes.missing.push(winner.in_library())
+      some(now) => if winner.stamp is some(then) and then != now {
+        changes.changed.push(winner.in_library())
+      }
     }
   }
 
@@ -34,7 +33,7 @@ pub fn Changes.since(deployed: Goal) -> Changes {
 pub fn lost_files(goal: Goal) -> Set<Source> {
   var lost = Set<Source>(), unfilled = Set<Text>()
   for key, winner in goal.winners {
-    if not is_known_missing(goal.library, winner) { continue }
+    if not is_known_missing(goal.target_of(winner)) { continue }
     lost.add(winner)
     unfilled.add(key)
   }
@@ -44,40 +43,9 @@ pub fn lost_files(goal: Goal) -> Set<Source> {
   for file in goal.overridden else [] {
     key = key_of(file.in_game())
     if not unfilled.has(key) { continue }
-    if is_known_missing(goal.library, file) { lost.add(file) } else { unfilled.swap_remove(key) }
+    if is_known_missing(goal.target_of(file)) { lost.add(file) } else { unfilled.swap_remove(key) }
   }
 
   // This comes last, since the mods' disk may be unmounted at any moment.
   if has_anything(goal.library) { lost } else { Set() }
-}
-
-// Whether the disk says that there's no regular file. An error shows nothing of the kind.
-fn is_known_missing(library: Str, file: Source) -> Bool {
-  path = system.any_path("{library}/{file.in_library()}")
-  found = file_details.metadata(path, follow: false) catch _ { return false }
-  found?.kind != :file
-}
-
-// A disk that isn't mounted leaves an empty folder, or none.
-fn has_anything(library: Str) -> Bool {
-  installed = io.list_names(system.any_path(library)) catch _ { return false }
-  not installed.is_empty()
-}
-
-// Whether a mod's folder can be listed, and has no file but those that are deployed.
-pub fn is_wholly_deployed(deployed: Goal, mod: Str) -> Bool {
-  var linked = Set<Text>()
-  for _, winner in deployed.winners {
-    if winner.mod == mod { linked.add(winner.path) }
-  }
-
-  entries = io.walk(system.any_path("{deployed.library}/{mod}"), _ => true) catch _ { return false }
-  entries.all(entry => entry.stat.kind is :folder or linked.has(entry.name))
-}
-
-// Returns none unless there's a regular file that can be looked at. Links on the way to it are
-// followed, as they are when the game reads it.
-pub fn stamp_at(target: Str) -> Stamp? {
-  file = try (file_details.metadata(system.any_path(target), follow: false) catch _ { none })
-  if file.kind is :file { Stamp(file.size, file.modified) } else { none }
 }

@@ -1,4 +1,7 @@
 // Runs the real main after a deployed mod's files have changed or gone missing.
+import file_details
+import io
+import system
 import server/scenarios { main_host, remove_file, run_command, write_file }
 import ./games { earlier_record, sharp_over_retro, with_game }
 import ./machine { Arrival, change_advice, expect_refusal, output_of, rename, tree }

@@ -2,6 +2,7 @@
 import printf { replace_control_chars }
 import system
 import ./changes { Changes }
+import ./installed
 import ./names { key_of }
 import ./ranking { Mod, Source, are_by_key, is_in_any }
 import ./record { Goal, Record }
@@ -81,7 +82,16 @@ fn may_override_unrecorded(goal: Goal, mod: Str) -> Bool {
 
   rank = goal.mods.find(mod) else panic("the mod was found among these")
   goal.winners.any((_, winner) => winner.mod == mod)
-    and not goal.mods[rank + 1..].all(lower => changes.is_wholly_deployed(goal, lower))
+    and not goal.mods[rank + 1..].all(lower => is_wholly_deployed(goal, lower))
+}
+
+fn is_wholly_deployed(goal: Goal, mod: Str) -> Bool {
+  var linked = Set<Text>()
+  for _, winner in goal.winners {
+    if winner.mod == mod { linked.add(winner.path) }
+  }
+
+  installed.has_only("{goal.library}/{mod}", linked)
 }
 
 // A name with a control character may also be typed as the status shows it.

@@ -29,6 +29,8 @@ pub fn Goal.of(library: Str, mods: [Mod]) -> Goal {
   Goal { library, mods: mods.map(mod => mod.name), winners, overridden }
 }
 
+pub fn Goal.target_of(self, file: Source) -> Text { "{@library}/{file.in_library()}" }
+
 pub spec fn Goal.has_file(self, file: Source) -> Bool {
   (any _, winner in @winners { winner == file }) or (@overridden is some(files) and files.has(file))
 }

@@ -3,7 +3,7 @@
 import file_details
 import io
 import system
-import ./changes
+import ./installed
 import ./names { key_of, last_name_of, originals_folder, outgoing_folder, parent_of, store }
 import ./record { Record }
 
@@ -94,7 +94,8 @@ fn Survey.is_mislaid(
   is_recorded = record.goal.winners.has(key) or record.mislaid.has(folder)
   if @links.get(folder) is some(target) {
     // The record may be lost, but a folder that's linked back doesn't lead to a file.
-    return is_recorded or (not record.has_links_in(folder) and changes.stamp_at(target) is not none)
+    return is_recorded
+      or (not record.has_links_in(folder) and installed.stamp_at(target) is not none)
   }
 
   // If there's a file of its name, the folder is an older one, which that file superseded.
