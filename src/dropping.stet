@@ -2,28 +2,20 @@
 import printf { replace_control_chars }
 import system
 import ./changes { Changes }
-import ./installed
 import ./names { key_of }
 import ./ranking { Mod, Source, are_by_key, is_in_any }
 import ./record { Goal, Record }
+import ./unrecorded
 
 pub data Remainder { goal: Goal, lost: Set<Source> }
 
-pub type Refusal =
-  | half_made
-  | not_deployed(typed: Text)
-  | unrecorded(mod: Text)
-  | unrecorded_below_lost(mod: Text)
+pub type Refusal = half_made | not_deployed(typed: Text)
 
 pub Refusal is Shown {
   fn text(self) -> LogLine {
     match self {
       :half_made => "a switch is half made, so run recover first"
       :not_deployed(typed) => system.unquoted_line("no deployed mod is named {typed}")
-      :unrecorded(mod) =>
-        "an older build didn't record which files {mod} overrides; deploy again, and then drop it"
-      :unrecorded_below_lost(mod) =>
-        "an older build didn't record what a lost file of {mod} overrides; deploy again first"
     }
   }
 }
@@ -33,21 +25,34 @@ pub fn Remainder.of(before: Record, typed: Str) -> Remainder {
     is_drop_of(before, typed, result.goal) and avoids_lost(result.goal)
   }
 
+  // It keeps just the right files, even in an older build's game.
+  claim if succeeds and are_by_key(before.goal.winners) { result.keeps_files_of(before.goal) }
+
   if not before.is_finished { fail Refusal.half_made }
 
   goal = before.goal
   mod = deployed_name(goal.mods, typed) else fail Refusal.not_deployed(typed)
-  if may_override_unrecorded(goal, mod) { fail Refusal.unrecorded(mod) }
+  if goal.overridden is none { unrecorded.without_mod(goal, mod) } else { without_mod(goal, mod) }
+}
 
-  others = reranked(goal, goal.mods.filter(other => other != mod), Set())
-  lost = changes.lost_files(others)
-  damaged = Set.of(lost.map(file => file.mod))
-  if others.mods.first_where(other => damaged.has(other)) is some(highest)
-      and may_override_unrecorded(others, highest) {
-    fail Refusal.unrecorded_below_lost(highest)
+pub fn without_mod(goal: Goal, dropped: Str) -> Remainder {
+  claim if succeeds {
+    is_without(result.goal, goal, dropped) and result.goal.is_ranked() and avoids_lost(result.goal)
   }
 
+  claim if succeeds { result.keeps_files_of(goal) }
+
+  others = reranked(goal, goal.mods.filter(mod => mod != dropped), Set())
+  lost = changes.lost_files(others)
   Remainder { goal: passing_over(others, lost), lost }
+}
+
+// Whether it has just the files of the remaining mods that aren't lost.
+pub spec fn Remainder.keeps_files_of(self, before: Goal) -> Bool {
+  every file: Source {
+    @goal.has_file(file)
+      == (before.has_file(file) and @goal.mods.has(file.mod) and not @lost.has(file))
+  }
 }
 
 // The goal that the status's steps lead to. A deploy wouldn't find a lost file, but a recovery
@@ -75,25 +80,6 @@ pub spec fn is_drop_of(before: Record, typed: Str, after: Goal) -> Bool {
     and is_without(after, before.goal, mod)
 }
 
-// An older build saved neither the overridden files nor the rules, which can place a file anywhere.
-// So any file of a lower mod's that isn't deployed may be next at one of this mod's paths.
-fn may_override_unrecorded(goal: Goal, mod: Str) -> Bool {
-  if goal.overridden is not none { return false }
-
-  rank = goal.mods.find(mod) else panic("the mod was found among these")
-  goal.winners.any((_, winner) => winner.mod == mod)
-    and not goal.mods[rank + 1..].all(lower => is_wholly_deployed(goal, lower))
-}
-
-fn is_wholly_deployed(goal: Goal, mod: Str) -> Bool {
-  var linked = Set<Text>()
-  for _, winner in goal.winners {
-    if winner.mod == mod { linked.add(winner.path) }
-  }
-
-  installed.has_only("{goal.library}/{mod}", linked)
-}
-
 // A name with a control character may also be typed as the status shows it.
 fn deployed_name(mods: [Text], typed: Str) -> Text? {
   key = key_of(typed)
@@ -118,7 +104,7 @@ fn reranked(goal: Goal, mods: [Text], lost: Set<Source>) -> Goal {
   claim if succeeds { result.is_ranked() }
 
   // Each file is as the deploy found it, with the same stamp and the same path in the game.
-  claim if succeeds and goal.overridden is not none {
+  claim if succeeds {
     every file: Source {
       result.has_file(file) == (goal.has_file(file) and mods.has(file.mod) and not lost.has(file))
     }
@@ -126,8 +112,7 @@ fn reranked(goal: Goal, mods: [Text], lost: Set<Source>) -> Goal {
 
   var files = goal.winners.values() + (goal.overridden else [])
   files.retain(file => not lost.has(file))
-  ranked = Goal.of(goal.library, regrouped(mods, files))
-  if goal.overridden is none { Goal { ..ranked, overridden: none } } else { ranked }
+  Goal.of(goal.library, regrouped(mods, files))
 }
 
 fn regrouped(mods: [Text], files: [Source]) -> List<Mod> {
