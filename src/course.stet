@@ -24,10 +24,10 @@ pub fn Course.of(survey: Survey, made_folders: Set<Text>, goal: Goal) -> Course 
     every path in survey.files { result.plan.store.has(path) == is_supplied(goal, path) }
   }
 
-  // A stored original is set aside just when an update has taken its place.
+  // A stored original is superseded just when an update has taken its place.
   claim if succeeds {
     every path in survey.stored {
-      result.plan.retire.has(path) == has_lost_its_place(survey, made_folders, path)
+      result.plan.supersede.has(path) == has_lost_its_place(survey, made_folders, path)
     }
   }
 
@@ -35,7 +35,7 @@ pub fn Course.of(survey: Survey, made_folders: Set<Text>, goal: Goal) -> Course 
   claim if succeeds and are_by_key(goal.winners) {
     every path in survey.stored {
       result.plan.put_back.has(path)
-        == not (result.plan.retire.has(path) or is_supplied(goal, path))
+        == not (result.plan.supersede.has(path) or is_supplied(goal, path))
     }
   }
 

@@ -8,7 +8,7 @@ import ./switch { Outcome }
 pub fn outcome_text(outcome: Outcome) -> Text {
   plan = outcome.plan
   var lines =
-    outcome.retired.map(file => "{file.path} was updated. The older file is in {file.kept_at}")
+    outcome.superseded.map(file => "{file.path} was updated. The older file is in {file.kept_at}")
   lines.push(
     "Links: {plan.link.size} made, {plan.unlink.size} removed. "
       + "Originals: {plan.store.size} stored, {plan.put_back.size + plan.bring_back.size} put back."
@@ -62,7 +62,7 @@ fn in_printed_order(paths: [Text]) -> List<Text> {
 }
 
 fn step_lines(plan: Plan) -> List<Text> {
-  plan.retire.map(path => "set aside the older original of {path}")
+  plan.supersede.map(path => "set aside the older original of {path}")
     + plan.unlink.map(path => "unlink {path}")
     + plan.bring_back.map(path => "put back {path}/")
     + plan.remove_folders.map(path => "remove {path}/")

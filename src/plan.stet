@@ -5,7 +5,7 @@ import ./survey { Survey }
 
 // The fields are in the order that their steps are taken.
 pub data Plan {
-  retire: List<Text> = [],  // stored originals that an update has superseded
+  supersede: List<Text> = [],  // stored originals whose place an update has taken
   unlink: List<Text> = [],
   bring_back: List<Text> = [],      // mislaid folders
   remove_folders: List<Text> = [],  // deepest first
@@ -32,9 +32,9 @@ pub fn Plan.between(now: Survey, wanted: Layout) -> Plan {
     result.store.has(path) == (now.files.has(path) and wanted.links.has(path))
   }
 
-  // A stored original is retired only if it has no place.
+  // A stored original is superseded only if it has no place.
   claim every path: Text {
-    result.retire.has(path) == (now.stored.has(path) and not wanted.homes.has(path))
+    result.supersede.has(path) == (now.stored.has(path) and not wanted.homes.has(path))
   }
 
   // It goes back unless a link covers it, and nothing else does.
@@ -64,7 +64,7 @@ pub fn Plan.between(now: Survey, wanted: Layout) -> Plan {
   link.retain((path, target) => now.links.get(path) != target)
 
   Plan {
-    retire: now.stored.filter(path => not wanted.homes.has(path)),
+    supersede: now.stored.filter(path => not wanted.homes.has(path)),
     unlink: now.links.keys().filter(path => now.links.get(path) != wanted.links.get(path)),
     bring_back: now.mislaid,
     remove_folders: deepest_first(now.folders.difference(wanted.folders)),

@@ -23,7 +23,7 @@ test "a switch touches only what differs" {
   }
 
   expect Plan.between(now, wanted) == Plan {
-    retire: ["updated"],
+    supersede: ["updated"],
     unlink: ["other", "old/deep/x", "back"],
     remove_folders: ["old/deep", "old"],
     make_folders: ["new", "new/deep"],

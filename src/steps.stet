@@ -13,7 +13,7 @@ import ./privacy { copy_access, private }
 import ./survey { files_below, is_our_link, link_mark }
 
 // A file that a newer one replaced at `path`.
-pub data Retired { path: Text, kept_at: Text }
+pub data Superseded { path: Text, kept_at: Text }
 
 data Move { from: Text, to: Text }
 
@@ -37,7 +37,7 @@ spec fn is_in_store(path: Str) -> Bool { path.starts_with(".modlayer/") }
 // Whether this is a name of modlayer's own, at which no update puts a file.
 pub spec fn is_ours(path: Str) -> Bool { is_in_store(path) or is_aside(path) }
 
-pub fn apply(game: io.Folder, plan: Plan) -> List<Retired> {
+pub fn apply(game: io.Folder, plan: Plan) -> List<Superseded> {
   claim before io.Folder.remove(_, removed, _) { may_delete(removed) }
 
   // Outside the store, only what the plan names is moved, removed or linked.
@@ -62,11 +62,12 @@ pub fn apply(game: io.Folder, plan: Plan) -> List<Retired> {
     every wanted, _ in plan.link { make_link(path: wanted) returned _ }
   }
 
-  var retired = retire(game, originals_folder, plan.retire)
-  retired += unlink(game, plan.unlink)
+  var superseded = supersede(game, originals_folder, plan.supersede)
+  superseded += unlink(game, plan.unlink)
   move_all(game, plan.bring_back.map(path => Move { from: "{originals_folder}/{path}", to: path }))
 
-  // An empty folder could be in the way of a file to be stored.
+  // An empty folder could be in the way of a file to be stored. The others still hold originals,
+  // and remember who could enter the game's folders, which may now have to be made again.
   stored_folders = prune(game, originals_folder)
 
   for folder in plan.remove_folders { _ = game.remove_folder_if_empty(folder, durable: false) }
@@ -84,10 +85,11 @@ pub fn apply(game: io.Folder, plan: Plan) -> List<Retired> {
   for path, target in plan.link { make_link(game, path, target) }
   game.sync_all(parents_of(plan.link.keys()))
 
-  retired
+  superseded
 }
 
-// A folder that originals were stored from is made as it was then. Each comes after those above it.
+// A folder that originals were stored from gets the access of its copy among `stored_folders`, and
+// is private until it has that. Each of `folders` comes after those above it.
 fn make_game_folders(game: io.Folder, folders: [Text], stored_folders: [Text]) {
   models = Map.of(stored_folders, folder => (key_of(folder), "{originals_folder}/{folder}"))
   for folder in folders {
@@ -106,7 +108,7 @@ fn make_game_folders(game: io.Folder, folders: [Text], stored_folders: [Text]) {
 
 fn store_all(game: io.Folder, files: [Text]) {
   moves = files.map(path => Move { from: path, to: "{originals_folder}/{path}" })
-  make_destinations(game, moves)
+  make_private_destinations(game, moves)
 
   // The store's folders remember who could enter the game's, in case those have to be made again.
   folders = folders_of(files)
@@ -114,29 +116,35 @@ fn store_all(game: io.Folder, files: [Text]) {
   game.sync_all(folders.map(folder => "{originals_folder}/{folder}"))
 
   for move in moves {
-    if not take_out(game, move.from, move.to) { fail game.error(move.from, :is_folder) }
+    match take_out(game, move.from, move.to) {
+      :taken => {}
+      :now_a_folder => fail game.error(move.from, :is_folder)  // The mod's link can't go there.
+    }
   }
 
   sync_moves(game, moves)
 }
 
-// Moves a file or a link from the game to a name of ours. Returns false if an update has just made
-// it a folder, which goes straight back.
-fn take_out(game: io.Folder, path: Str, to: Str) -> Bool {
+type TakeOut = taken | now_a_folder
+
+// Moves a file or a link from the game to a name of ours. If an update has just made it a folder,
+// that goes straight back.
+fn take_out(game: io.Folder, path: Str, to: Str) -> TakeOut {
   // On a disk like NFS, `rename_new` takes two steps, and would delete a file that came between
   // them.
   if game.exists(to) { fail game.error(to, :exists) }
   game.rename(path, to, durable: false)
 
-  is_folder = game.stat(to)?.kind == :folder
-  if is_folder { game.rename_new(to, path) }
-  not is_folder
+  if game.stat(to)?.kind != :folder { return :taken }
+
+  game.rename_new(to, path)
+  :now_a_folder
 }
 
 // Moves these paths out of one of the store's folders, to be kept with the superseded files.
-fn retire(game: io.Folder, folder: Str, paths: [Text]) -> List<Retired> {
+fn supersede(game: io.Folder, folder: Str, paths: [Text]) -> List<Superseded> {
   batch = first_free(game, "{superseded_folder}/")
-  var retired = List<Retired>(), spare_names = List<Text>()
+  var superseded = List<Superseded>(), spare_names = List<Text>()
   for path in paths {
     // A power cut during a move can leave one file with both names, which is no update.
     held = "{folder}/{path}"
@@ -144,13 +152,13 @@ fn retire(game: io.Folder, folder: Str, paths: [Text]) -> List<Retired> {
       game.remove(held, durable: false)
       spare_names.push(held)
     } else {
-      retired.push(Retired { path, kept_at: "{batch}/{path}" })
+      superseded.push(Superseded { path, kept_at: "{batch}/{path}" })
     }
   }
 
   game.sync_all(parents_of(spare_names))
-  move_all(game, retired.map(file => Move { from: "{folder}/{file.path}", to: file.kept_at }))
-  retired
+  move_all(game, superseded.map(file => Move { from: "{folder}/{file.path}", to: file.kept_at }))
+  superseded
 }
 
 // Adds the lowest number that makes `prefix` a path with nothing at it.
@@ -177,10 +185,11 @@ fn is_same_file(game: io.Folder, held: Str, path: Str) -> Bool {
 
 // An updater may replace a link at any moment, and Linux can't delete a name only if it's a link.
 // So each is first moved out of the updater's reach, and then looked at again.
-fn unlink(game: io.Folder, links: [Text]) -> List<Retired> {
+fn unlink(game: io.Folder, links: [Text]) -> List<Superseded> {
   moves = links.map(path => Move { from: path, to: "{outgoing_folder}/{path}" })
-  make_destinations(game, moves)
+  make_private_destinations(game, moves)
   for move in moves {
+    // If a folder has replaced the link, the link is gone, and that's all that's needed here.
     _ = take_out(game, move.from, move.to) catch io.Error { reason: :cross_device, .. } {
       unlink_in_own_folder(game, move.from)
     }
@@ -196,7 +205,7 @@ fn unlink_in_own_folder(game: io.Folder, link: Str) {
   if not is_our_link(game, link) { return }
 
   aside = first_free(game, join(parent_of(link), aside_name))
-  if not take_out(game, link, aside) { return }
+  if take_out(game, link, aside) is :now_a_folder { return }
 
   if is_our_link(game, aside) {
     game.remove(aside, durable: false)
@@ -206,7 +215,7 @@ fn unlink_in_own_folder(game: io.Folder, link: Str) {
 }
 
 // Deletes the outgoing links, and gives anything else among them back to the game.
-pub fn clear_outgoing(game: io.Folder) -> List<Retired> {
+pub fn clear_outgoing(game: io.Folder) -> List<Superseded> {
   claim before io.Folder.remove(_, removed, _) { may_delete(removed) }
 
   var deleted = List<Text>(), returning = Set<Text>(), replaced = List<Text>()
@@ -224,9 +233,9 @@ pub fn clear_outgoing(game: io.Folder) -> List<Retired> {
 
   game.sync_all(parents_of(deleted))
   move_all(game, returning.keys().map(path => Move { from: "{outgoing_folder}/{path}", to: path }))
-  retired = retire(game, outgoing_folder, replaced)
+  superseded = supersede(game, outgoing_folder, replaced)
   _ = prune(game, outgoing_folder)
-  retired
+  superseded
 }
 
 // Returns the highest name that's missing on the way to `path`, or none if something is in the way.
@@ -249,12 +258,15 @@ fn make_link(game: io.Folder, path: Str, target: Str) {
 }
 
 fn move_all(game: io.Folder, moves: [Move]) {
-  make_destinations(game, moves)
+  make_private_destinations(game, moves)
   for move in moves { game.rename_new(move.from, move.to, durable: false) }
   sync_moves(game, moves)
 }
 
-fn make_destinations(game: io.Folder, moves: [Move]) {
+// A file may be leaving a folder that kept others from reading it, so a new folder for it lets in
+// only its owner. That matters even in the store, which can't always be closed. The game's folders
+// are already there, unless an update has removed one during this switch.
+fn make_private_destinations(game: io.Folder, moves: [Move]) {
   var changed = Set<Text>()
   for folder in parents_of(moves.map(move => move.to)) {
     if game.stat(folder)?.kind == :folder { continue }
@@ -272,7 +284,7 @@ fn sync_moves(game: io.Folder, moves: [Move]) {
 }
 
 // Removes the folders of a tree that have no file below them, including its top. Returns the
-// others.
+// others, by their paths below `top`, which saves walking the tree again.
 fn prune(game: io.Folder, top: Str) -> List<Text> {
   if not game.exists(top) { return [] }
 

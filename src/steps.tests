@@ -30,8 +30,8 @@ test "an original that's stored and put back is the same file" {
 test "each superseded version gets a place of its own" {
   for version in 1..=2 {
     game = game_with([(".modlayer/originals/sky", "sky {version}")])
-    expect apply(game, Plan { retire: ["sky"] })
-      == [Retired { path: "sky", kept_at: ".modlayer/superseded/{version}/sky" }]
+    expect apply(game, Plan { supersede: ["sky"] })
+      == [Superseded { path: "sky", kept_at: ".modlayer/superseded/{version}/sky" }]
   }
 
   expect io.read_text("game/.modlayer/superseded/1/sky") == "sky 1"
@@ -39,8 +39,8 @@ test "each superseded version gets a place of its own" {
 
 test "a file that superseded a whole folder can be stored in its place" {
   game = game_with([("Data", "new"), (".modlayer/originals/Data/sky", "old")])
-  retired = apply(game, Plan { retire: ["Data/sky"], store: ["Data"] })
-  expect retired.map(file => game.read_text(file.kept_at)) == ["old"]
+  superseded = apply(game, Plan { supersede: ["Data/sky"], store: ["Data"] })
+  expect superseded.map(file => game.read_text(file.kept_at)) == ["old"]
   expect game.read_text(".modlayer/originals/Data") == "new"
 }
 
@@ -80,23 +80,23 @@ test "an outgoing link that isn't ours goes back" {
   expect file_details.link_target_in(game, "libgame.so") == "libgame.so.1".bytes
 }
 
-// Retires a file from either of the store's folders, and returns the contents that were kept.
-fn kept_after_retiring(game: io.Folder, folder: Str, path: Str) -> List<Text> {
-  retired = if folder == outgoing_folder {
+// Supersedes a file from either of the store's folders, and returns the contents that were kept.
+fn kept_after_superseding(game: io.Folder, folder: Str, path: Str) -> List<Text> {
+  superseded = if folder == outgoing_folder {
     clear_outgoing(game)
   } else {
-    apply(game, Plan { retire: [path] })
+    apply(game, Plan { supersede: [path] })
   }
 
   expect not game.exists(folder)
-  retired.map(file => game.read_text(file.kept_at))
+  superseded.map(file => game.read_text(file.kept_at))
 }
 
 test "an older file is kept, even if its update has the same size, time or contents" {
   (folder, update) = (each(originals_folder, outgoing_folder), each("new", "old"))
   game = game_with([("{folder}/sky", "old"), ("sky", update)])
   expect game.stat("sky")?.modified == game.stat("{folder}/sky")?.modified
-  expect kept_after_retiring(game, folder, "sky") == ["old"]
+  expect kept_after_superseding(game, folder, "sky") == ["old"]
   expect game.read_text("sky") == update
 }
 
@@ -104,7 +104,7 @@ test "a second name that a power cut left is no older file" {
   folder = each(originals_folder, outgoing_folder)
   game = game_with([("{folder}/sky", "only")])
   file_details.make_hard_link_in(game, "{folder}/sky", "sky")
-  expect kept_after_retiring(game, folder, "sky").is_empty()
+  expect kept_after_superseding(game, folder, "sky").is_empty()
   expect game.read_text("sky") == "only" and not game.exists(superseded_folder)
 }
 
@@ -112,7 +112,7 @@ test "an older file is kept, even if its place now leads back to it through a li
   folder = each(originals_folder, outgoing_folder)
   game = game_with([("{folder}/Data/sky", "old")])
   file_details.make_symlink_below(game, "Data", "{folder}/Data")
-  expect kept_after_retiring(game, folder, "Data/sky") == ["old"]
+  expect kept_after_superseding(game, folder, "Data/sky") == ["old"]
 }
 
 test "a link on another disk is deleted under a name that's free" {

@@ -9,13 +9,13 @@ import ./names { folders_of, is_inside, key_of, store }
 import ./plan { Plan }
 import ./privacy
 import ./record { Goal, Record }
-import ./steps { Retired }
+import ./steps { Superseded }
 import ./survey { Survey }
 
 pub data Outcome {
   mods: List<Text>,
   plan: Plan,
-  retired: List<Retired>,
+  superseded: List<Superseded>,
   // The mods' files to name. The only missing ones are the lost files that a drop passed over.
   changes: Changes = Changes {},
 }
@@ -97,7 +97,7 @@ fn run(game: io.Folder, before: Record, goal: Goal) -> Outcome {
   }
 
   var survey = checked_survey(game, before)
-  var retired = steps.clear_outgoing(game)  // A killed run may have left some.
+  var superseded = steps.clear_outgoing(game)  // A killed run may have left some.
   if not survey.outgoing.is_empty() { survey = checked_survey(game, before) }
   Course { layout, plan } = take Course.of(survey, before.made_folders, goal)
 
@@ -105,10 +105,10 @@ fn run(game: io.Folder, before: Record, goal: Goal) -> Outcome {
   during = begun(before, goal, survey, plan)
   if not plan.is_empty() { during.save(game) }
 
-  retired += steps.apply(game, plan) catch cause { fail HalfMade { cause } }
+  superseded += steps.apply(game, plan) catch cause { fail HalfMade { cause } }
   if goal.mods.is_empty() { record.forget(game) } else { finished(during, layout).save(game) }
 
-  Outcome { mods: goal.mods, plan, retired }
+  Outcome { mods: goal.mods, plan, superseded }
 }
 
 spec fn was_in_place(record: Record) -> Bool {
