@@ -56,7 +56,7 @@ pub fn Course.of(survey: Survey, made_folders: Set<Text>, goal: Goal) -> Course 
   }
 
   // An update's folder that was stored always goes back.
-  claim if succeeds { result.plan.bring_back == survey.mislaid }
+  claim if succeeds { result.plan.return_mislaid == survey.mislaid }
 
   // A folder of the game's is never removed, even an empty one.
   claim if succeeds {

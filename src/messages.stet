@@ -11,7 +11,7 @@ pub fn outcome_text(outcome: Outcome) -> Text {
     outcome.superseded.map(file => "{file.path} was updated. The older file is in {file.kept_at}")
   lines.push(
     "Links: {plan.link.size} made, {plan.unlink.size} removed. "
-      + "Originals: {plan.store.size} stored, {plan.put_back.size + plan.bring_back.size} put back."
+      + "Originals: {plan.store.size} stored, {plan.put_back.size + plan.return_mislaid.size} put back."
   )
   lines.push(mods_line(outcome.mods))
   changes_text(outcome.changes) + printable(lines)
@@ -64,7 +64,7 @@ fn in_printed_order(paths: [Text]) -> List<Text> {
 fn step_lines(plan: Plan) -> List<Text> {
   plan.supersede.map(path => "set aside the older original of {path}")
     + plan.unlink.map(path => "unlink {path}")
-    + plan.bring_back.map(path => "put back {path}/")
+    + plan.return_mislaid.map(path => "put back {path}/")
     + plan.remove_folders.map(path => "remove {path}/")
     + plan.make_folders.map(path => "make {path}/")
     + plan.store.map(path => "store {path}")

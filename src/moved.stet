@@ -1,6 +1,7 @@
 // Notices a folder that was moved away with mods in it, and linked back. A survey doesn't follow
 // the link, so a switch would leave those mods in place, and take the link for an update's file.
 import io
+import ./mislaid
 import ./names { folders_of, is_inside, key_of, originals_folder, store }
 import ./record { Record }
 import ./survey { Survey }
@@ -16,11 +17,17 @@ pub Moved is Shown {
 // Surveys a game, unless a link has taken the place of such a folder.
 pub fn checked_survey(game: io.Folder, record: Record) -> Survey {
   claim if succeeds {
-    last Survey.of returned survey and identical(result, survey) and is_in_place(result, record)
+    last Survey.of returned found
+      and last mislaid.counted_in_game(_, _, given) returned survey
+      and identical(given, found)
+      and identical(result, survey)
+      and is_in_place(result, record)
   }
 
   refuse_link_at(game, originals_folder)
-  survey = Survey.of(game, record)
+
+  // A mod's link over a mislaid folder would otherwise seem to be in that folder's place.
+  survey = mislaid.counted_in_game(game, record, Survey.of(game))
   if link_for_folder(survey, record) is some(link) { fail Moved { link } }
   if stored_link_for_folder(survey, record) is some(link) {
     fail Moved { link: "{originals_folder}/{link}" }

@@ -7,7 +7,7 @@ import ./survey { Survey }
 pub data Plan {
   supersede: List<Text> = [],  // stored originals whose place an update has taken
   unlink: List<Text> = [],
-  bring_back: List<Text> = [],      // mislaid folders
+  return_mislaid: List<Text> = [],  // folders that go back whole
   remove_folders: List<Text> = [],  // deepest first
   make_folders: List<Text> = [],    // deepest last
   store: List<Text> = [],
@@ -66,7 +66,7 @@ pub fn Plan.between(now: Survey, wanted: Layout) -> Plan {
   Plan {
     supersede: now.stored.filter(path => not wanted.homes.has(path)),
     unlink: now.links.keys().filter(path => now.links.get(path) != wanted.links.get(path)),
-    bring_back: now.mislaid,
+    return_mislaid: now.mislaid,
     remove_folders: deepest_first(now.folders.difference(wanted.folders)),
     make_folders: wanted.folders.difference(now.folders).keys().sorted(),
     store: now.files.filter(path => wanted.links.has(path)),

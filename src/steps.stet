@@ -64,7 +64,10 @@ pub fn apply(game: io.Folder, plan: Plan) -> List<Superseded> {
 
   var superseded = supersede(game, originals_folder, plan.supersede)
   superseded += unlink(game, plan.unlink)
-  move_all(game, plan.bring_back.map(path => Move { from: "{originals_folder}/{path}", to: path }))
+  move_all(game, plan.return_mislaid.map(path => Move {
+    from: "{originals_folder}/{path}",
+    to: path,
+  }))
 
   // An empty folder could be in the way of a file to be stored. The others still hold originals,
   // and remember who could enter the game's folders, which may now have to be made again.

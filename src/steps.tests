@@ -19,6 +19,7 @@ test "an original that's stored and put back is the same file" {
     folders: Set.of(["Data", "New"]),
     stored: ["Data/sky"],
     vacant: Set.of(["Data/sky"]),
+    stored_folders: ["Data"],
   }
 
   put_back = Map<Text, Text>.of_pairs([("Data/sky", "Data/sky")])

@@ -3,9 +3,7 @@
 import file_details
 import io
 import system
-import ./installed
-import ./names { key_of, last_name_of, originals_folder, outgoing_folder, parent_of, store }
-import ./record { Record }
+import ./names { last_name_of, originals_folder, outgoing_folder, parent_of, store }
 
 // Every link of ours has this before its absolute target. It doesn't change where the link leads,
 // but tells it from the game's own links, and from one that the player made to the same file.
@@ -20,10 +18,9 @@ pub data Survey {
   stored: List<Text> = [],  // the displaced originals
   stored_links: Set<Text> = Set(),  // those that are symbolic links
   vacant: Set<Text> = Set(),  // those whose folder is there, with at most our link in their place
+  stored_folders: List<Text> = [],  // the folders among the displaced originals
   outgoing: List<Text> = [],  // what a killed switch had taken from the game, but not yet deleted
-  // An update's folders that a switch took for files, and stored. They and all that's in them are
-  // listed as if they were in the game, and not as stored.
-  mislaid: List<Text> = [],
+  mislaid: List<Text> = [],  // the stored folders that mislaid.stet has since listed as the game's
 }
 
 // Two deployments that overlapped would each take the other's links for their own.
@@ -40,7 +37,7 @@ pub Overlap is Shown {
   }
 }
 
-pub fn Survey.of(game: io.Folder, record: Record = Record {}) -> Survey {
+pub fn Survey.of(game: io.Folder) -> Survey {
   var survey = Survey { outgoing: files_below(game, outgoing_folder) }
   has_store = game.exists(store)
   for entry in game.walk("", folder => folder != store) {
@@ -51,61 +48,30 @@ pub fn Survey.of(game: io.Folder, record: Record = Record {}) -> Survey {
     if entry.stat.kind is :link and marked_target(game, path) is some(target) {
       if not has_store { fail Overlap.link_without_store(path) }
       survey.links[path] = target
+    } else if entry.stat.kind is :folder {
+      survey.folders.add(path)
     } else {
-      survey.add_to_game(entry)
+      survey.files.push(path)
+      if entry.stat.kind is :link { survey.other_links.add(path) }
     }
   }
 
-  in_store = entries_below(game, originals_folder)
-  var mislaid_paths = Set<Text>()
-  for entry in in_store {
+  for entry in entries_below(game, originals_folder) {
     path = entry.name
-    if mislaid_paths.has(parent_of(path)) {
-      mislaid_paths.add(path)
-      survey.add_to_game(entry)
-    } else if entry.stat.kind is not :folder {
+    if entry.stat.kind is :folder {
+      survey.stored_folders.push(path)
+    } else {
       survey.stored.push(path)
       if entry.stat.kind is :link { survey.stored_links.add(path) }
       if survey.is_vacant(game, path) { survey.vacant.add(path) }
-    } else if survey.is_mislaid(game, record, in_store, path) {
-      survey.mislaid.push(path)
-      mislaid_paths.add(path)
-      survey.add_to_game(entry)
     }
   }
 
   survey
 }
 
-fn Survey.add_to_game(edit self, entry: io.Entry) {
-  if entry.stat.kind is :folder { @folders.add(entry.name) } else { @files.push(entry.name) }
-  if entry.stat.kind is :link { @other_links.add(entry.name) }
-}
-
-// Whether a folder in the store was moved there to make way for a mod's file, and can go back.
-fn Survey.is_mislaid(
-  self,
-  game: io.Folder,
-  record: Record,
-  in_store: [io.Entry],
-  folder: Str,
-) -> Bool {
-  key = key_of(folder)
-  is_recorded = record.goal.winners.has(key) or record.mislaid.has(folder)
-  if @links.get(folder) is some(target) {
-    // The record may be lost, but a folder that's linked back doesn't lead to a file.
-    return is_recorded
-      or (not record.has_links_in(folder) and installed.stamp_at(target) is not none)
-  }
-
-  // If there's a file of its name, the folder is an older one, which that file superseded.
-  is_recorded
-    and @is_vacant(game, folder)
-    and not (@files + @links.keys()).any(file => key_of(file) == key)
-    and not in_store.any(other => other.name != folder and key_of(other.name) == key)
-}
-
-fn Survey.is_vacant(self, game: io.Folder, path: Str) -> Bool {
+// Whether a path's folder is in the game, with at most our link at that path.
+pub fn Survey.is_vacant(self, game: io.Folder, path: Str) -> Bool {
   if @links.has(path) { return true }
 
   // Only the disk knows whether a name in another case is in the way.

@@ -69,7 +69,7 @@ fn resume(game: io.Folder) -> Record {
 fn run(game: io.Folder, before: Record, goal: Goal) -> Outcome {
   // The steps lead from the game as it was just found to this goal.
   claim before steps.apply(_, plan) {
-    last Survey.of returned survey
+    last checked_survey returned survey
       and identical(plan, Course.of(survey, before.made_folders, goal).plan)
   }
 
@@ -82,7 +82,7 @@ fn run(game: io.Folder, before: Record, goal: Goal) -> Outcome {
   claim before steps.apply(_, plan) {
     plan.is_empty()
       or (last Record.save(saved, _) returned _
-        and last Survey.of returned survey
+        and last checked_survey returned survey
         and identical(saved, begun(before, goal, survey, plan)))
   }
 
@@ -92,7 +92,7 @@ fn run(game: io.Folder, before: Record, goal: Goal) -> Outcome {
     not saved.is_finished
       or (steps.apply returned _
         and last Course.of returned course
-        and last Survey.of returned survey
+        and last checked_survey returned survey
         and identical(saved, finished(begun(before, goal, survey, course.plan), course.layout)))
   }
 
@@ -112,7 +112,7 @@ fn run(game: io.Folder, before: Record, goal: Goal) -> Outcome {
 }
 
 spec fn was_in_place(record: Record) -> Bool {
-  last Survey.of returned survey and is_in_place(survey, record)
+  last checked_survey returned survey and is_in_place(survey, record)
 }
 
 // A folder is recorded before it's made, or after a kill it would pass for one of the game's.
@@ -135,7 +135,7 @@ fn begun(before: Record, goal: Goal, survey: Survey, plan: Plan) -> Record {
   made_folders = before.made_folders.union(Set.of(plan.make_folders.map(key_of)))
   folders = folders_of(survey.links.keys() + plan.link.keys() + survey.stored)
   link_folders = folders.difference(seeming_moved(folders, survey, plan))
-  Record { goal, made_folders, is_finished: false, link_folders, mislaid: plan.bring_back }
+  Record { goal, made_folders, is_finished: false, link_folders, mislaid: plan.return_mislaid }
 }
 
 // Whether a link that's already there would seem to replace this folder, if the switch were killed.
