@@ -3,6 +3,7 @@
 import io
 import ./mislaid
 import ./names { folders_of, is_inside, key_of, originals_folder, store }
+import ./plan { Plan }
 import ./record { Record }
 import ./survey { Survey }
 
@@ -90,4 +91,22 @@ fn link_for_folder(survey: Survey, record: Record) -> Text? {
     .union(record.link_folder_keys())
     .difference(Set.of(survey.folders.map(key_of)))
   suspects.first_where(link => lost.has(key_of(link)))
+}
+
+// Whether a link that's already there would seem to replace this folder, if the switch were killed.
+// It's either stored under that name, or is beside a folder that's about to be removed.
+pub spec fn may_seem_moved(folder: Text, survey: Survey, plan: Plan) -> Bool {
+  (any link in survey.stored_links { key_of(link) == key_of(folder) })
+    or (plan.remove_folders.has(folder)
+      and any link in survey.other_links { key_of(link) == key_of(folder) })
+}
+
+// A half-made switch leaves these folders out of its record, or its recovery would be refused.
+pub fn seeming_moved(folders: Set<Text>, survey: Survey, plan: Plan) -> Set<Text> {
+  claim every folder in folders { result.has(folder) == may_seem_moved(folder, survey, plan) }
+
+  (stored, beside) =
+    (Set.of(survey.stored_links.map(key_of)), Set.of(survey.other_links.map(key_of)))
+  Set.of(folders.keys().filter(folder => stored.has(key_of(folder))))
+    .union(Set.of(plan.remove_folders.filter(folder => beside.has(key_of(folder)))))
 }

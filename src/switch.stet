@@ -3,14 +3,13 @@ import io
 import ./changes { Changes }
 import ./course { Course }
 import ./dropping { Remainder, avoids_lost, is_drop_of }
-import ./layout { Layout }
 import ./moved { checked_record, checked_survey, is_in_place }
-import ./names { folders_of, is_inside, key_of, store }
+import ./names { store }
 import ./plan { Plan }
 import ./privacy
+import ./progress { begun, finished }
 import ./record { Goal, Record }
 import ./steps { Superseded }
-import ./survey { Survey }
 
 pub data Outcome {
   mods: List<Text>,
@@ -96,8 +95,10 @@ fn run(game: io.Folder, before: Record, goal: Goal) -> Outcome {
         and identical(saved, finished(begun(before, goal, survey, course.plan), course.layout)))
   }
 
+  // A killed run may have left outgoing files, and an update's among them go back into the game.
+  // The first survey refuses a moved folder before that, and the second finds what went back.
   var survey = checked_survey(game, before)
-  var superseded = steps.clear_outgoing(game)  // A killed run may have left some.
+  var superseded = steps.clear_outgoing(game)
   if not survey.outgoing.is_empty() { survey = checked_survey(game, before) }
   Course { layout, plan } = take Course.of(survey, before.made_folders, goal)
 
@@ -113,63 +114,6 @@ fn run(game: io.Folder, before: Record, goal: Goal) -> Outcome {
 
 spec fn was_in_place(record: Record) -> Bool {
   last checked_survey returned survey and is_in_place(survey, record)
-}
-
-// A folder is recorded before it's made, or after a kill it would pass for one of the game's.
-fn begun(before: Record, goal: Goal, survey: Survey, plan: Plan) -> Record {
-  claim not result.is_finished and identical(result.goal, goal)
-  claim every key: Text {
-    result.made_folders.has(key)
-      == (before.made_folders.has(key) or any folder in plan.make_folders { key_of(folder) == key })
-  }
-
-  // Wherever the switch stops, the record has the folders of each link and stored original.
-  claim every folder: Text {
-    result.has_links_in(folder)
-      == (not may_seem_moved(folder, survey, plan) and any path: Text {
-        (survey.links.has(path) or plan.link.has(path) or survey.stored.has(path))
-          and is_inside(path, folder)
-      })
-  }
-
-  made_folders = before.made_folders.union(Set.of(plan.make_folders.map(key_of)))
-  folders = folders_of(survey.links.keys() + plan.link.keys() + survey.stored)
-  link_folders = folders.difference(seeming_moved(folders, survey, plan))
-  Record { goal, made_folders, is_finished: false, link_folders, mislaid: plan.return_mislaid }
-}
-
-// Whether a link that's already there would seem to replace this folder, if the switch were killed.
-// It's either stored under that name, or is beside a folder that's about to be removed.
-spec fn may_seem_moved(folder: Text, survey: Survey, plan: Plan) -> Bool {
-  (any link in survey.stored_links { key_of(link) == key_of(folder) })
-    or (plan.remove_folders.has(folder)
-      and any link in survey.other_links { key_of(link) == key_of(folder) })
-}
-
-fn seeming_moved(folders: Set<Text>, survey: Survey, plan: Plan) -> Set<Text> {
-  claim every folder in folders { result.has(folder) == may_seem_moved(folder, survey, plan) }
-
-  (stored, beside) =
-    (Set.of(survey.stored_links.map(key_of)), Set.of(survey.other_links.map(key_of)))
-  Set.of(folders.keys().filter(folder => stored.has(key_of(folder))))
-    .union(Set.of(plan.remove_folders.filter(folder => beside.has(key_of(folder)))))
-}
-
-// A folder that's no longer wanted is forgotten, since the game may go on to make one of that name.
-fn finished(during: Record, layout: Layout) -> Record {
-  claim result.is_finished and identical(result.goal, during.goal)
-  claim every key: Text {
-    result.made_folders.has(key)
-      == (during.made_folders.has(key) and any folder in layout.folders { key_of(folder) == key })
-  }
-
-  claim every folder: Text {
-    result.has_links_in(folder) == any link, _ in layout.links { is_inside(link, folder) }
-  }
-
-  made_folders = during.made_folders.intersection(Set.of(layout.folders.map(key_of)))
-  link_folders = folders_of(layout.links.keys())
-  Record { goal: during.goal, made_folders, link_folders, mislaid: [] }
 }
 
 // Returns the steps that a switch would take.
