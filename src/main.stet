@@ -16,7 +16,7 @@ import ./ranking { Mod }
 import ./record { Goal, Record }
 import ./report
 import ./steps
-import ./switch { switch_to }
+import ./switch { Outcome, switch_to }
 
 // The record is the only file that's ever written or replaced. steps.stet says what may be deleted.
 claim never uses files except [
@@ -97,22 +97,11 @@ fn Selection.goal(self) -> Goal {
   Goal.of(io.real_path(@mods.path()), mods)
 }
 
-fn run_switch(folder: Path, goal: Goal) -> Text {
+// Switches a game while no other command is using it. Only a recovery can have no outcome.
+fn change<E>(folder: Path, act: fn(io.Folder) -> Outcome? fails E) -> Text {
   game = io.Folder.open_to_edit(folder)
   _lock = game.lock()
-  messages.outcome_text(switch_to(game, goal))
-}
-
-fn run_drop(folder: Path, mod: Str) -> Text {
-  game = io.Folder.open_to_edit(folder)
-  _lock = game.lock()
-  messages.outcome_text(switch.drop(game, mod))
-}
-
-fn run_recover(folder: Path) -> Text {
-  game = io.Folder.open_to_edit(folder)
-  _lock = game.lock()
-  messages.outcome_text(switch.recover(game) else return "There's no switch to finish.\n")
+  messages.outcome_text(act(game) else return "There's no switch to finish.\n")
 }
 
 // Looks at a game between switches, through a handle that can't change it.
@@ -137,10 +126,13 @@ fn status(game: io.Folder, saved: Record) -> Text {
 // Returns what to print.
 fn run(command: Command) -> Text {
   match command {
-    :deploy(selection) => run_switch(selection.game.path(), selection.goal())
-    :drop(suspect) => run_drop(suspect.game.path(), suspect.mod.text())
-    :restore(options) => run_switch(options.game.path(), Goal {})
-    :recover(options) => run_recover(options.game.path())
+    :deploy(selection) => {
+      goal = selection.goal()  // The mods are read before the game is locked.
+      change(selection.game.path(), game => switch_to(game, goal))
+    }
+    :drop(suspect) => change(suspect.game.path(), game => switch.drop(game, suspect.mod.text()))
+    :restore(options) => change(options.game.path(), game => switch_to(game, Goal {}))
+    :recover(options) => change(options.game.path(), game => switch.recover(game))
     :status(options) => inspect(options.game.path(), (game, saved) => status(game, saved))
     :preview(selection) => inspect(selection.game.path(), (game, saved) => {
       messages.plan_text(switch.preview(game, saved, selection.goal()))
