@@ -22,7 +22,7 @@ pub Refusal is Shown {
 
 pub fn Remainder.of(before: Record, typed: Str) -> Remainder {
   claim if succeeds {
-    is_drop_of(before, typed, result.goal) and avoids_lost(result.goal)
+    is_drop_of(before, typed, result.goal) and result.goal.is_ranked() and avoids_lost(result.goal)
   }
 
   // It keeps just the right files, even in an older build's game.
@@ -55,11 +55,11 @@ pub spec fn Remainder.keeps_files_of(self, before: Goal) -> Bool {
   }
 }
 
-// The goal that the status's steps lead to. A deploy wouldn't find a lost file, but a recovery
-// would link it.
-pub fn status_goal(saved: Record, found: Changes) -> Goal {
+// The goal that the status's steps lead to, or none if that's just the saved one. A deploy wouldn't
+// find a lost file, but a recovery would link it.
+pub fn status_goal(saved: Record, found: Changes) -> Goal? {
   may_have_lost = not found.missing.is_empty()  // This saves looking at every file again.
-  if saved.is_finished and may_have_lost { without_lost(saved.goal) } else { saved.goal }
+  if saved.is_finished and may_have_lost { without_lost(saved.goal) } else { none }
 }
 
 fn without_lost(goal: Goal) -> Goal {

@@ -114,8 +114,8 @@ fn inspect<E>(folder: Path, describe: fn(io.Folder, Record) -> Text fails E) -> 
 fn status(game: io.Folder, saved: Record) -> Text {
   changes = Changes.since(saved.goal)
   notices = messages.changes_text(changes)
-  goal = dropping.status_goal(saved, changes)
-  repairs = switch.preview(game, saved, goal) catch Clash(clash) {
+  reduced = dropping.status_goal(saved, changes)
+  repairs = switch.preview(game, saved, reduced else saved.goal) catch Clash(clash) {
     io.write_stdout(notices)  // The update that caused the clash may have spoiled a mod too.
     fail clash
   }
