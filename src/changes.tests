@@ -1,10 +1,9 @@
 // Runs the real main after a deployed mod's files have changed or gone missing.
-import file_details
 import io
 import system
 import server/scenarios { main_host, remove_file, run_command, write_file }
 import ./games { earlier_record, sharp_over_retro, with_game }
-import ./machine { Arrival, change_advice, expect_refusal, output_of, rename, tree }
+import ./machine { Arrival, change_advice, chmod, expect_refusal, output_of, rename, symlink, tree }
 import ./main
 
 fn with_sharp_over_retro(scene: fn()) {
@@ -71,16 +70,14 @@ test "with the mods folder gone, the status names its files, and a restore works
 type Fate = deleted | emptied | overwritten | looped | locked | linked_back
 
 fn Fate.befall(self, path: Str) {
-  place = system.any_path(path)
-  if self is :locked { return file_details.chmod(place, 0) }
-
-  io.rename_new(place, "elsewhere")
+  if self is not :locked { rename(path, "elsewhere") }
   match self {
-    :deleted | :locked => {}
-    :emptied => io.make_folders(place)
-    :overwritten => io.save(place, "another file")
-    :looped => file_details.make_symlink(system.any_path("/here/{path}"), place)
-    :linked_back => file_details.make_symlink("/here/elsewhere", place)
+    :deleted => {}
+    :emptied => main_host().run_function(() => io.make_folders(system.any_path(path)))
+    :overwritten => write_file(path, "another file")
+    :looped => symlink("/here/{path}", path)
+    :locked => chmod(path, 0)
+    :linked_back => symlink("/here/elsewhere", path)
   }
 }
 
@@ -91,7 +88,7 @@ test "whatever becomes of the mods, the status says so, and a restore works" wit
     oak = "Sharp/data/Trees/oak.nif"
     path = each("mods", "mods/Sharp", "mods/Sharp/data/Trees", "mods/{oak}")
     fate = each(Fate.all)
-    main_host().run_function(() => fate.befall(path))
+    fate.befall(path)
 
     is_file = path.ends_with(oak)
     is_changed = is_file and fate is :overwritten

@@ -5,7 +5,7 @@ import system
 import server/scenarios { kill, main_host, remove_file, run_command, write_file }
 import ./games { report_of_both, sharp_over_retro, with_both, with_game }
 import ./machine {
-  Arrival, change_advice, expect_refusal, interrupt_anywhere, output_of, symlink, tree,
+  Arrival, change_advice, chmod, expect_refusal, interrupt_anywhere, output_of, symlink, tree,
   visible_game, write_files,
 }
 import ./main
@@ -246,9 +246,11 @@ fn Clutter.add_in(self, folder: Str) {
         top.save(".modlayer/record.json", "")
       }
       :empty_store => top.make_folders(".modlayer/originals")
-      :locked => file_details.chmod(system.any_path(folder), 0)
+      :locked => {}
     }
   })
+
+  if self is :locked { chmod(folder, 0) }
 }
 
 test "what's left out causes no refusal" with scenarios {
